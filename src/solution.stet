@@ -1,0 +1,11 @@
+// A puzzle's answers. They're private to this small module, so nothing can print or send them.
+import server/store
+import ./grid { Grid }
+
+pub type Solution { letters: List<u8> }
+pub Solution is store.Row
+pub Solution is Equal
+
+pub fn Solution.new(filled: Grid) -> Solution {
+  Solution { letters: filled.rows.join("").into_bytes() }
+}
