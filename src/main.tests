@@ -24,6 +24,6 @@ test "a member can submit a rectangle of letters and blocks" with scenarios {
       expect sam.post("/puzzles", body.replace("CAT", bad_row)).status() == 400
     }
 
-    expect sam.post("/puzzles", body.replace(`"CAT","O#O","WEB"`, "")).status() == 400
+    expect sam.post("/puzzles", body.replace(`"CAT","O#U","WEB"`, "")).status() == 400
   })
 }

@@ -1,6 +1,48 @@
 // A published puzzle, which never changes.
+import json { Json }
+import ./grid { Label, Square }
+import ./hints { Hints }
 import ./solution { Solution }
 
 pub type Title = Text where not it.is_blank() and it.size <= 200, "must be 1 to 200 bytes"
 
-pub data Puzzle { setter: Text, title: Title, width: Size, height: Size, solution: Solution }
+pub type Clue = Text where not it.is_blank() and it.size <= 400, "must be 1 to 400 bytes"
+
+pub type ClueType =
+  | definition
+  | fill_in_the_blank
+  | trivia
+  | pun
+  | anagram
+  | charade
+  | container
+  | deletion
+  | hidden
+  | homophone
+  | reversal
+  | double_definition
+  | cryptic_definition
+  | other
+
+pub ClueType is Json
+
+// A square that an entry shares, and the other entry's position in `Puzzle.entries`.
+pub data Crossing { square: Square, other: Size }
+
+pub data Entry {
+  label: Label,
+  squares: List<Square>,
+  crossings: List<Crossing>,
+  clue: Clue,
+  clue_type: ClueType,
+  hints: Hints,
+}
+
+pub data Puzzle {
+  setter: Text,
+  title: Title,
+  width: Size,
+  height: Size,
+  entries: List<Entry>,
+  solution: Solution,
+}

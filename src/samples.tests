@@ -1,7 +1,24 @@
 // Puzzles that the other tests share.
-import ./puzzle { Puzzle }
-import ./submission { Submission }
+import ./grid { Grid, Label, Rows }
+import ./puzzle { ClueType, Puzzle }
+import ./submission { SentClue, Submission }
 
-pub fn ring() -> Submission { Submission { title: "Ring", grid: ["CAT", "O#O", "WEB"] } }
+pub fn across(number: u16) -> Label { Label { number, direction: :across } }
+
+pub fn down(number: u16) -> Label { Label { number, direction: :down } }
+
+// Returns a clue with two hints.
+pub fn clue_for(entry: Label, clue_type: ClueType = :definition) -> SentClue {
+  SentClue { entry, clue_type, clue: "Clue {entry}", hints: ["Gentle {entry}", "Strong {entry}"] }
+}
+
+// Returns a submission that has a clue for each entry of the grid.
+pub fn clued(rows: Rows) -> Submission {
+  clues = Grid { rows }.slots().map(slot => clue_for(slot.label))
+  Submission { title: "Sample", grid: rows, clues }
+}
+
+// Its entries are 1-across CAT, 1-down COW, 2-down TUB and 3-across WEB.
+pub fn ring() -> Submission { clued(["CAT", "O#U", "WEB"]) }
 
 pub fn ring_puzzle() -> Puzzle { ring().to_puzzle("sam") }

@@ -1,18 +1,92 @@
-// What a setter sends, and how it becomes a puzzle.
+// What a setter sends, and how it's checked and becomes a puzzle.
+import error
 import json { Json }
-import ./grid { Grid, Rows }
-import ./puzzle { Puzzle, Title }
+import ./grid { Grid, Label, Rows, Slot, Square }
+import ./hints { Hints, Ladder }
+import ./puzzle { Clue, ClueType, Crossing, Entry, Puzzle, Title }
 import ./solution { Solution }
 
-pub data Submission is Json { title: Title, grid: Rows }
+pub data SentClue { entry: Label, clue_type: ClueType, clue: Clue, hints: Ladder }
+pub SentClue is Json { clue_type as "type" }
 
+pub data Submission is Json { title: Title, grid: Rows, clues: List<SentClue> }
+
+// Fails with a 400 that says what the setter has to mend.
 pub fn Submission.to_puzzle(self, setter: Str) -> Puzzle {
   filled = Grid { rows: @grid }
+  slots = filled.slots()
+  slots_at = slots_by_square(slots)
+  error.check(not slots.is_empty(), "the grid has no entries", code: "bad_grid")
+  error.check(slots_at.size == filled.letter_count(), "a letter is in no entry", code: "bad_grid")
+  for sent in @clues {
+    Label { number, direction } = sent.entry
+    is_known = slots.any(slot => slot.label == sent.entry)
+    error.check(is_known, "the grid has no {number}-{direction}", code: "bad_clues")
+  }
+
+  var entries = List<Entry>()
+  for position, slot in slots {
+    sent = @clue_for(slot)
+    entries.push(Entry {
+      label: slot.label,
+      squares: slot.squares,
+      crossings: slot.squares.filter_map(square => {
+        Crossing { square, other: try slots_at[square].first_where(other => other != position) }
+      }),
+      clue: sent.clue,
+      clue_type: sent.clue_type,
+      hints: Hints(sent.hints),
+    })
+  }
+
   Puzzle {
     setter,
     title: @title,
     width: filled.width(),
     height: filled.height(),
+    entries,
     solution: Solution(filled),
   }
+}
+
+// Returns the positions of the one or two slots that pass through each square.
+fn slots_by_square(slots: [Slot]) -> Map<Square, List<Size>> {
+  var found = Map<Square, List<Size>>()
+  for position, slot in slots {
+    for square in slot.squares { found.get_or_insert(square, []).push(position) }
+  }
+
+  found
+}
+
+fn Submission.clue_for(self, slot: Slot) -> SentClue {
+  Label { number, direction } = slot.label
+  [sent] = @clues.filter(clue => clue.entry == slot.label)
+    else fail error.bad_request("{number}-{direction} needs exactly one clue", code: "bad_clues")
+
+  if spells_out(sent.clue, slot.answer) or sent.hints.any(hint => spells_out(hint, slot.answer)) {
+    fail error.bad_request(
+      "the clue or a hint for {number}-{direction} spells out its answer",
+      code: "gives_answer",
+    )
+  }
+
+  sent
+}
+
+// Returns whether a run of whole words makes up the answer, as "ice cream" or "C-A-T" can. Part of
+// a word doesn't count, since that's how a hidden-word clue works.
+fn spells_out(text: Str, answer: Str) -> Bool {
+  capitals = text.upper_ascii()
+  words =
+    capitals.bytes.split_where(byte => not byte.is_letter()).filter(word => not word.is_empty())
+  for first in 0..words.size {
+    var rest = answer.bytes
+    for word in words[first..] {
+      rest = rest.strip_prefix(word) else break
+      if rest.is_empty() { return true }
+    }
+  }
+
+  false
 }

@@ -1,0 +1,13 @@
+// An entry's hints. They're private to this small module, so nothing can print or send them whole.
+import server/store
+
+pub type Hint = Text where not it.is_blank() and it.size <= 400, "must be 1 to 400 bytes"
+
+// From the gentlest to the strongest.
+pub type Ladder = List<Hint> where 1 <= it.size <= 5, "must be 1 to 5 hints"
+
+pub type Hints { ladder: Ladder }
+pub Hints is store.Row
+pub Hints is Equal
+
+pub fn Hints.new(ladder: Ladder) -> Hints { Hints { ladder } }
