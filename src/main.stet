@@ -10,11 +10,13 @@ import server/members
 import server/saved_state
 import ./accounts
 import ./setting
+import ./solving
 import ./state { database }
 
 fn add_routes(edit router: http.Router<Text>) {
   accounts.add_routes(edit router)
   setting.add_routes(edit router)
+  solving.add_routes(edit router)
   router.health("/healthz", () => true)
 }
 

@@ -21,4 +21,4 @@ pub fn clued(rows: Rows) -> Submission {
 // Its entries are 1-across CAT, 1-down COW, 2-down TUB and 3-across WEB.
 pub fn ring() -> Submission { clued(["CAT", "O#U", "WEB"]) }
 
-pub fn ring_puzzle() -> Puzzle { ring().to_puzzle("sam") }
+pub fn ring_puzzle() -> Frozen<Puzzle> { Frozen.of(ring().to_puzzle("sam")) }

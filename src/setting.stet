@@ -16,7 +16,7 @@ data Published is Json { id: Text }
 
 fn submit(caller: SignedIn<Text>, request: Request, sent: Submission) -> Response {
   // This is done first, so that other writers don't wait while a large puzzle is checked.
-  puzzle = sent.to_puzzle(caller.id)
+  puzzle = Frozen.of(sent.to_puzzle(caller.id))
   database.write(request, caller, (state, tx) => {
     id = tx.new_id()
     state.puzzles.insert(id, puzzle)

@@ -1,13 +1,17 @@
 // The stored data, and the rules that it follows. Rows are kept in memory, and each change is
 // synced to a log on disk before its response is sent.
+import error
 import server/saved_state { Tx }
 import server/store
 import ./puzzle { Puzzle }
 
-pub type State { pub puzzles: store.Table<Text, Puzzle> = store.Table() }
+pub type State { pub puzzles: store.Table<Text, Frozen<Puzzle>> = store.Table() }
 pub State is store.Tables
 
 pub const database = saved_state.Database<State>.new()
+
+// Fails with 404 if there's no such puzzle.
+pub fn State.puzzle(self, id: Str) -> Frozen<Puzzle> { error.found(@puzzles.get(id)) }
 
 // The library calls this as the member who was removed. Their puzzles stay, since others may be
 // partway through them.

@@ -13,8 +13,8 @@ fn is_allowed(user_id: Str, make_edit: fn(edit State)) -> Bool {
 }
 
 test "a published puzzle never changes" {
-  renamed = Puzzle { ..samples.ring_puzzle(), title: "Another" }
-  expect not is_allowed("sam", state => state.puzzles.put("p", renamed))
+  another = Frozen.of(samples.clued(["OX"]).to_puzzle("sam"))
+  expect not is_allowed("sam", state => state.puzzles.put("p", another))
   expect not is_allowed("sam", state => state.puzzles.remove("p"))
 }
 

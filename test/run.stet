@@ -8,6 +8,9 @@ import web
 
 data Login is Json { name: Text, password: Text }
 data Joined is Json { token: Text }
+data Clue { entry: Text, clue_type: Text = "definition", clue: Text, hints: List<Text> }
+Clue is Json { clue_type as "type" }
+data Puzzle is Json { title: Text, grid: List<Text>, clues: List<Clue> }
 data Published is Json { id: Text }
 
 // Starts the server, and waits until it says that it's ready.
@@ -26,7 +29,9 @@ fn main() {
   login = Login { name: "ann", password: "a long password" }
   token = api.post_json<Joined>("/join", json.encode(login)).token
   api.auth = web.bearer_from_secret(copy token, url)
-  _ = api.post_json<Published>("/puzzles", `{"title":"Tiny","grid":["OX"]}`)
+  clue = Clue { entry: "1-across", clue: "Beast", hints: ["It pulls a cart"] }
+  sent = Puzzle { title: "Tiny", grid: ["OX"], clues: [clue] }
+  _ = api.post_json<Published>("/puzzles", json.encode(sent))
 
   // On Windows, :term is a kill.
   stopped = exec.stop(server, :term, 10s)
