@@ -7,11 +7,16 @@ import server/auth
 import server/config
 import server/http
 import server/members
+import server/private_rows
 import server/saved_state
+import ./access
 import ./accounts
 import ./setting
 import ./solving
 import ./state { database }
+
+// An attempt can only be read for its solver. That takes this claim and those in access.stet.
+claim never uses private_rows.read_as except [access.viewer_for, access.writer_for]
 
 fn add_routes(edit router: http.Router<Text>) {
   accounts.add_routes(edit router)

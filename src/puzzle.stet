@@ -1,4 +1,5 @@
 // A published puzzle, which never changes.
+import error
 import json { Json }
 import ./grid { Label, Square }
 import ./hints { Hints }
@@ -45,4 +46,9 @@ pub data Puzzle {
   height: Size,
   entries: List<Entry>,
   solution: Solution,
+}
+
+// Fails with 404 if there's no such entry.
+pub fn Puzzle.entry(self, label: Label) -> Entry {
+  @entries.first_where(entry => entry.label == label) else fail error.not_found()
 }

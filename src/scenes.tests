@@ -1,6 +1,6 @@
 // Steps that the tests of the routes share.
 import json
-import server/scenarios { TestClient, anonymous, as_user }
+import server/scenarios { Reply, TestClient, anonymous, as_user }
 import ./submission { Submission }
 
 pub fn sign_up(name: Str) -> TestClient {
@@ -16,3 +16,14 @@ pub fn log_in(name: Str) -> TestClient {
 pub fn publish(setter: TestClient, sent: Submission) -> Text {
   "/puzzles/{setter.post("/puzzles", json.encode(sent)).text_at("id")}"
 }
+
+pub fn fill_in(solver: TestClient, path: Str, entry: Str, letters: Str) -> Reply {
+  solver.put("{path}/entries/{entry}", json.object().put("letters", letters).finish())
+}
+
+pub const ring_answers: List<(Text, Text)> = [
+  ("1-across", "CAT"),
+  ("1-down", "COW"),
+  ("2-down", "TUB"),
+  ("3-across", "WEB"),
+]

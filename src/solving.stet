@@ -1,13 +1,19 @@
 // The routes for finding a puzzle and filling it in.
+import error
 import json { Json }
-import server/http { Request, SignedIn }
+import server/http { Request, Response, SignedIn }
 import server/verbs { Verbs }
+import ./access
+import ./attempt { Attempt, Letter }
+import ./grid { Label }
+import ./puzzle { Puzzle }
 import ./state { database }
 import ./views { PuzzleView }
 
 pub fn add_routes(edit router: http.Router<Text>) {
   router.read("GET /puzzles", list)
   router.read("GET /puzzles/:id", show)
+  router.write("PUT /puzzles/:id/entries/:entry", fill_in)
 }
 
 type PageSize = Int where 1 <= it <= 200
@@ -27,6 +33,48 @@ fn list(_: SignedIn<Text>, request: Request, wanted: Wanted) -> Listings {
   })
 }
 
-fn show(_: SignedIn<Text>, request: Request, id: Str) -> PuzzleView {
-  database.read(request, state => views.of_puzzle(state.puzzle(id)))
+fn show(caller: SignedIn<Text>, request: Request, id: Str) -> PuzzleView {
+  database.read(request, state => {
+    views.of_puzzle(state.puzzle(id), access.viewer_for(caller).attempt(state, id))
+  })
+}
+
+// Edits the caller's attempt at a puzzle in one change. If `act` fails, nothing is saved.
+pub fn change_attempt(
+  caller: SignedIn<Text>,
+  request: Request,
+  id: Str,
+  act: fn(Puzzle, edit Attempt) -> Response fails error.Error,
+) -> Response {
+  database.write(request, caller, (state, tx) => {
+    viewer = access.writer_for(tx)
+    original = viewer.attempt(state, id)
+    var attempt = copy original
+    response = act(state.puzzle(id), edit attempt)
+    if attempt != original { viewer.save(edit state, id, attempt) }
+    response
+  })
+}
+
+type Pattern = Text
+  where it.bytes.all(byte => byte.is_letter() or byte == '.'),
+    "must be letters, with . for an empty square"
+
+data Filling is Json { letters: Pattern }
+
+fn fill_in(
+  caller: SignedIn<Text>,
+  request: Request,
+  id: Str,
+  entry: Label,
+  sent: Filling,
+) -> Response {
+  change_attempt(caller, request, id, (puzzle, attempt) => {
+    found = puzzle.entry(entry)
+    length = found.squares.size
+    error.check(sent.letters.size == length, "the entry has {length} squares", code: "wrong_length")
+    capitals = sent.letters.upper_ascii()
+    for at, square in found.squares { attempt.write(square, Letter.of(capitals[at])) }
+    http.json_of(200, views.of_puzzle(puzzle, attempt))
+  })
 }

@@ -22,3 +22,23 @@ test "a puzzle belongs to the member who submitted it" {
   expect is_allowed("sam", state => state.puzzles.insert("q", samples.ring_puzzle()))
   expect not is_allowed("bo", state => state.puzzles.insert("q", samples.ring_puzzle()))
 }
+
+fn save(edit state: State, solver: Str, attempt: Attempt) {
+  state.attempts.put((solver, "p"), Private(solver, attempt))
+}
+
+test "a solver can change only her own attempts" {
+  fresh = Attempt(samples.ring_puzzle())
+  expect is_allowed("bo", state => save(edit state, "bo", fresh))
+  expect not is_allowed("cy", state => save(edit state, "bo", fresh))
+  expect not is_allowed("cy", state => state.attempts.put(("cy", "p"), Private("bo", fresh)))
+  expect not is_allowed("cy", state => state.attempts.put(("bo", "p"), Private("cy", fresh)))
+}
+
+test "a removed member's attempts are deleted, and nothing else is" {
+  var state = State {}, tx = saved_state.fake_tx("sam", Moment.epoch())
+  state.puzzles.insert("p", samples.ring_puzzle())
+  for solver in ["sam", "bo"] { save(edit state, solver, Attempt(samples.ring_puzzle())) }
+  state.remove_member(edit tx, "sam")
+  expect state.attempts.all().keys() == [("bo", "p")] and state.puzzles.has("p")
+}

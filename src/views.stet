@@ -1,5 +1,6 @@
 // What a solver is sent.
 import json { Json }
+import ./attempt { Attempt, Mark }
 import ./grid { block, Label }
 import ./puzzle { ClueType, Entry, Puzzle }
 
@@ -11,11 +12,13 @@ pub data EntryView {
   length: Int,
   clue: Text,
   clue_type: ClueType,
+  letters: Text,
+  finished: Bool,
 }
 
 pub EntryView is Json { clue_type as "type" }
 
-pub fn of_entry(puzzle: Puzzle, entry: Entry) -> EntryView {
+pub fn of_entry(puzzle: Puzzle, attempt: Attempt, entry: Entry) -> EntryView {
   EntryView {
     entry: entry.label,
     row: entry.squares[0] / puzzle.width + 1,
@@ -23,24 +26,39 @@ pub fn of_entry(puzzle: Puzzle, entry: Entry) -> EntryView {
     length: entry.squares.size,
     clue: entry.clue,
     clue_type: entry.clue_type,
+    letters: entry.squares.map(square => symbol(attempt.marks[square])).utf8_lossy(),
+    finished: attempt.has_finished(entry),
   }
 }
 
-pub data PuzzleView is Json { title: Text, grid: List<Text>, entries: List<EntryView> }
+pub data PuzzleView is Json {
+  title: Text,
+  solved: Bool,
+  grid: List<Text>,
+  entries: List<EntryView>,
+}
 
-pub fn of_puzzle(puzzle: Puzzle) -> PuzzleView {
+pub fn of_puzzle(puzzle: Puzzle, attempt: Attempt) -> PuzzleView {
   PuzzleView {
     title: puzzle.title,
-    grid: drawn_grid(puzzle),
-    entries: puzzle.entries.map(entry => of_entry(puzzle, entry)),
+    solved: attempt.has_solved_all(puzzle),
+    grid: drawn_grid(puzzle, attempt),
+    entries: puzzle.entries.map(entry => of_entry(puzzle, attempt, entry)),
   }
 }
 
-fn drawn_grid(puzzle: Puzzle) -> List<Text> {
+fn drawn_grid(puzzle: Puzzle, attempt: Attempt) -> List<Text> {
   var symbols = List.filled(puzzle.width * puzzle.height, block)
   for entry in puzzle.entries {
-    for square in entry.squares { symbols[square] = '.' }
+    for square in entry.squares { symbols[square] = symbol(attempt.marks[square]) }
   }
 
   symbols.chunks(puzzle.width).map(row => row.utf8_lossy())
+}
+
+fn symbol(mark: Mark) -> u8 {
+  match mark {
+    :empty => '.'
+    :entered(letter) => letter
+  }
 }

@@ -1,0 +1,40 @@
+// Who may see what. Every member may solve any puzzle, but an attempt is its solver's alone.
+import server/http
+import server/private_rows { Private, Reader }
+import server/saved_state { Tx }
+import ./attempt { Attempt }
+import ./state { State }
+
+// Who is asking. The field is private, so that handlers can't read a row themselves.
+pub check Viewer { reader: Reader }
+
+pub fn viewer_for(caller: http.SignedIn<Text>) -> Viewer {
+  claim result.reader.owner == caller.id
+
+  Viewer { reader: private_rows.read_as(caller.id) }
+}
+
+// Who a change is for, which a handler can't set.
+pub fn writer_for(tx: Tx) -> Viewer {
+  claim result.reader.owner == tx.user_id
+
+  Viewer { reader: private_rows.read_as(tx.user_id) }
+}
+
+// Returns none for someone else's attempt.
+pub fn Viewer.read(self, stored: Private<Attempt>) -> Attempt? {
+  claim if result is not none { stored.owner == @reader.owner }
+
+  stored.read(@reader)
+}
+
+// Returns an empty grid if the viewer hasn't started this puzzle, and fails if there isn't one.
+pub fn Viewer.attempt(self, state: State, puzzle_id: Str) -> Attempt {
+  stored =
+    state.attempts.get((@reader.owner, puzzle_id)) else return Attempt(state.puzzle(puzzle_id))
+  @read(stored) else panic("an attempt is stored under its solver's id")
+}
+
+pub fn Viewer.save(self, edit state: State, puzzle_id: Str, take attempt: Attempt) {
+  state.attempts.put((@reader.owner, puzzle_id), Private(@reader.owner, attempt))
+}
