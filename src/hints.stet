@@ -11,3 +11,14 @@ pub Hints is store.Row
 pub Hints is Equal
 
 pub fn Hints.new(ladder: Ladder) -> Hints { Hints { ladder } }
+
+pub fn Hints.levels(self) -> Size { @ladder.size }
+
+// Returns the hints from level 1 to this one.
+pub fn Hints.up_to(self, level: Size) -> List<Text> {
+  require level <= @levels()
+  claim result.size == level
+  claim every at in 0..level { result[at] == @ladder[at] }
+
+  List.filled_by(level, at => @ladder[at])
+}

@@ -11,6 +11,9 @@ import server/private_rows
 import server/saved_state
 import ./access
 import ./accounts
+import ./attempt { Attempt }
+import ./coaching
+import ./hints { Hints }
 import ./setting
 import ./solving
 import ./state { database }
@@ -18,10 +21,14 @@ import ./state { database }
 // An attempt can only be read for its solver. That takes this claim and those in access.stet.
 claim never uses private_rows.read_as except [access.viewer_for, access.writer_for]
 
+// A hint's text can only be read through an attempt that has taken it.
+claim never uses Hints.up_to except [Attempt.hints_taken]
+
 fn add_routes(edit router: http.Router<Text>) {
   accounts.add_routes(edit router)
   setting.add_routes(edit router)
   solving.add_routes(edit router)
+  coaching.add_routes(edit router)
   router.health("/healthz", () => true)
 }
 

@@ -3,7 +3,7 @@ import json
 import tasks
 import server/scenarios { TestClient, anonymous, day, power_loss, start, wait }
 import ./samples
-import ./scenes { fill_in, log_in, publish, ring_answers, sign_up }
+import ./scenes { fill_in, log_in, publish, ring_answers, sign_up, take_hint }
 
 fn with_server(scenario: fn()) { scenarios.run(main, scenario) }
 
@@ -102,5 +102,23 @@ test "whatever fails, entries that are sent at once are all kept if they were ac
         expect saved.text_at("entries.{i}.letters") == ring_answers[i].1
       }
     }
+  })
+}
+
+test "hints come in order, and she keeps those that she has taken" with scenarios {
+  with_ring((ann, path) => {
+    expect take_hint(ann, path, "1-down", 2).text_at("message") == "hint 1 comes first"
+    expect take_hint(ann, path, "1-down", 1).json_at("hints") == `["Gentle 1-down"]`
+    expect not ann.get(path).contains("Strong") and not ann.get(path).contains("Gentle 1-across")
+    expect take_hint(ann, path, "1-down", 2).int_at("hints_left") == 0
+    expect ann.get(path).json_at("entries.1.hints") == `["Gentle 1-down","Strong 1-down"]`
+    for level in [-1, 0, 3] { expect take_hint(ann, path, "1-down", level).status() == 404 }
+  })
+}
+
+test "a double tap gives one hint" with scenarios {
+  with_ring((ann, path) => {
+    replies = simulate(only: [], () => tasks.map_index(2, _ => take_hint(ann, path, "1-down", 1)))
+    expect replies.all(reply => reply.json_at("hints") == `["Gentle 1-down"]`)
   })
 }

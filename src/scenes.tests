@@ -27,3 +27,7 @@ pub const ring_answers: List<(Text, Text)> = [
   ("2-down", "TUB"),
   ("3-across", "WEB"),
 ]
+
+pub fn take_hint(solver: TestClient, path: Str, entry: Str, level: Int) -> Reply {
+  solver.put("{path}/entries/{entry}/hints/{level}", "")
+}

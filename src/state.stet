@@ -4,6 +4,7 @@ import error
 import server/private_rows { Private }
 import server/saved_state { Tx }
 import server/store
+import ./access
 import ./attempt { Attempt }
 import ./puzzle { Puzzle }
 
@@ -44,5 +45,26 @@ pub State is saved_state.Stored {
     only_own = attempts.all_changes(before.attempts, ((solver, _), _, _) => solver == tx.user_id)
       and attempts.all_new_values(before.attempts, row => row.owner, id => id == tx.user_id)
     tx.guard_rule("a solver can change only her own attempts", only_own)
+
+    one_hint =
+      all_steps(before, after, tx, (earlier, later) => later.is_within_one_hint_of(earlier))
+    tx.guard_rule("hints come one level at a time", one_hint)
   }
+}
+
+// Tests each of the writer's attempts that a change saves, as it was and as it is. A new one starts
+// from an empty grid.
+fn all_steps(
+  before: State,
+  after: State,
+  tx: Tx,
+  is_allowed: fn(Attempt, Attempt) -> Bool,
+) -> Bool {
+  writer = access.writer_for(tx)
+  after.attempts.all_changes(before.attempts, ((_, puzzle_id), _, saved) => {
+    row = saved else return true
+    later = writer.read(row) else return false
+    earlier = writer.attempt(before, puzzle_id) catch _ { return false }  // There's no such puzzle.
+    is_allowed(earlier, later)
+  })
 }

@@ -2,10 +2,12 @@
 // would notice if a rule were weakened or removed.
 import ./samples
 
-// Returns whether the rules let `user_id` make this edit, once Sam has published the puzzle "p".
+// Returns whether the rules let `user_id` make this edit, once Sam has published the puzzle "p" and
+// Ann has started it.
 fn is_allowed(user_id: Str, make_edit: fn(edit State)) -> Bool {
   var before = State {}
   before.puzzles.insert("p", samples.ring_puzzle())
+  save(edit before, "ann", anns_attempt())
   var after = copy before, tx = saved_state.fake_tx(user_id, Moment.epoch())
   make_edit(edit after)
   saved_state.run_rules(before, after, edit tx)
@@ -41,4 +43,24 @@ test "a removed member's attempts are deleted, and nothing else is" {
   for solver in ["sam", "bo"] { save(edit state, solver, Attempt(samples.ring_puzzle())) }
   state.remove_member(edit tx, "sam")
   expect state.attempts.all().keys() == [("bo", "p")] and state.puzzles.has("p")
+}
+
+fn anns_attempt() -> Attempt {
+  puzzle = samples.ring_puzzle()
+  var attempt = Attempt(puzzle)
+  attempt.take_next_hint(puzzle.entries[0])
+  attempt
+}
+
+test "hints come one level at a time" {
+  (puzzle, solver) = (samples.ring_puzzle(), each("ann", "bo"))
+  var attempt = if solver == "ann" { anns_attempt() } else { Attempt(puzzle) }
+  attempt.take_next_hint(puzzle.entries[1])
+  expect is_allowed(solver, state => save(edit state, solver, attempt))
+  attempt.take_next_hint(puzzle.entries[each(1, 2)])
+  expect not is_allowed(solver, state => save(edit state, solver, attempt))
+}
+
+test "a hint can't be given back" {
+  expect not is_allowed("ann", state => save(edit state, "ann", Attempt(samples.ring_puzzle())))
 }

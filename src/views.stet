@@ -14,6 +14,8 @@ pub data EntryView {
   clue_type: ClueType,
   letters: Text,
   finished: Bool,
+  hints: List<Text>,
+  hints_left: Int,
 }
 
 pub EntryView is Json { clue_type as "type" }
@@ -28,6 +30,8 @@ pub fn of_entry(puzzle: Puzzle, attempt: Attempt, entry: Entry) -> EntryView {
     clue_type: entry.clue_type,
     letters: entry.squares.map(square => symbol(attempt.marks[square])).utf8_lossy(),
     finished: attempt.has_finished(entry),
+    hints: attempt.hints_taken(entry),
+    hints_left: entry.hints.levels() - attempt.hint_level(entry.label),
   }
 }
 

@@ -1,0 +1,32 @@
+// The routes for a solver who wants help.
+import error
+import server/http { Request, Response, SignedIn }
+import server/verbs { Verbs }
+import ./grid { Label }
+import ./solving { change_attempt }
+import ./views
+
+pub fn add_routes(edit router: http.Router<Text>) {
+  router.write("PUT /puzzles/:id/entries/:entry/hints/:level", give_hint)
+}
+
+// She names the level, so that a request that's sent twice can't cost her a second hint.
+fn give_hint(
+  caller: SignedIn<Text>,
+  request: Request,
+  id: Str,
+  entry: Label,
+  level: Int,
+) -> Response {
+  change_attempt(caller, request, id, (puzzle, attempt) => {
+    found = puzzle.entry(entry)
+    if not (1 <= level <= found.hints.levels()) { fail error.not_found() }
+    next = attempt.hint_level(entry) + 1
+    if level > next {
+      fail error.conflict("hint {next} comes first", code: "hint_out_of_order")
+    }
+
+    if level == next { attempt.take_next_hint(found) }
+    http.json_of(200, views.of_entry(puzzle, attempt, found))
+  })
+}
