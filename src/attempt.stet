@@ -1,10 +1,11 @@
 // One solver's work on one puzzle.
+import error
 import server/store
 import ./grid { Label, Square }
 import ./puzzle { Entry, Puzzle }
 
 pub type Letter = u8 where it is 'A'..='Z'
-pub type Mark = empty | entered(Letter)
+pub type Mark = empty | entered(Letter) | revealed(Letter)
 
 pub type Attempt { pub readonly marks: List<Mark>, hint_levels: Map<Label, Size> = Map() }
 pub Attempt is store.Row
@@ -39,9 +40,52 @@ pub fn Attempt.has_solved_all(self, puzzle: Puzzle) -> Bool {
   puzzle.entries.all(entry => @has_solved(puzzle, entry))
 }
 
-// Writes a letter in a square, or erases it for none.
+// Writes a letter in a square, or erases it for none. A revealed square stays as it is: erasing
+// passes over it, so that she can clear an entry, and another letter fails with 409.
 pub fn Attempt.write(edit self, square: Square, letter: Letter?) {
-  @marks[square] = if letter is some(given) { :entered(given) } else { :empty }
+  require square < @marks.size
+  claim @differs_only_at(old self, square)
+  claim if (old @marks)[square] is :revealed(_) {
+    @marks[square] == (old @marks)[square]
+  } else if letter is some(given) {
+    succeeds and @marks[square] == :entered(given)
+  } else {
+    succeeds and @marks[square] is :empty
+  }
+
+  match (@marks[square], letter) {
+    (:revealed(shown), some(given)) if given != shown => {
+      fail error.conflict("a revealed letter can't be changed", code: "revealed")
+    }
+    (:revealed(_), _) => {}
+    (_, some(given)) => @marks[square] = :entered(given)
+    (_, none) => @marks[square] = :empty
+  }
+}
+
+pub fn Attempt.reveal_square(edit self, puzzle: Puzzle, square: Square) {
+  require square < @marks.size
+  claim @marks[square] is :revealed(letter) and puzzle.solution.confirms(square, letter)
+  claim @differs_only_at(old self, square)
+
+  letter = Letter.of(puzzle.solution.letter_at(square)) else panic("a block is in no entry")
+  @marks[square] = :revealed(letter)
+}
+
+spec fn Attempt.differs_only_at(self, earlier: Attempt, square: Square) -> Bool {
+  identical(self, Attempt { ..earlier, marks: @marks })
+    and @marks.size == earlier.marks.size
+    and every other in 0..@marks.size { other == square or @marks[other] == earlier.marks[other] }
+}
+
+pub fn Attempt.is_revealed(self, square: Square) -> Bool { @marks[square] is :revealed(_) }
+
+pub fn Attempt.keeps_reveals_of(self, earlier: Attempt) -> Bool {
+  for square, mark in earlier.marks {
+    if mark is :revealed(_) and @marks.get(square) != mark { return false }
+  }
+
+  true
 }
 
 // Returns how many of the entry's hints she has taken.

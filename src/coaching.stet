@@ -8,6 +8,7 @@ import ./views
 
 pub fn add_routes(edit router: http.Router<Text>) {
   router.write("PUT /puzzles/:id/entries/:entry/hints/:level", give_hint)
+  router.write("PUT /puzzles/:id/entries/:entry/revealed/:position", reveal_square)
 }
 
 // She names the level, so that a request that's sent twice can't cost her a second hint.
@@ -28,5 +29,20 @@ fn give_hint(
 
     if level == next { attempt.take_next_hint(found) }
     http.json_of(200, views.of_entry(puzzle, attempt, found))
+  })
+}
+
+pub fn reveal_square(
+  caller: SignedIn<Text>,
+  request: Request,
+  id: Str,
+  entry: Label,
+  position: Int,
+) -> Response {
+  change_attempt(caller, request, id, (puzzle, attempt) => {
+    found = puzzle.entry(entry)
+    if not (1 <= position <= found.squares.size) { fail error.not_found() }
+    attempt.reveal_square(puzzle, found.squares[position - 1])
+    http.json_of(200, views.of_puzzle(puzzle, attempt))
   })
 }

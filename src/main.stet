@@ -15,6 +15,7 @@ import ./attempt { Attempt }
 import ./coaching
 import ./hints { Hints }
 import ./setting
+import ./solution { Solution }
 import ./solving
 import ./state { database }
 
@@ -23,6 +24,12 @@ claim never uses private_rows.read_as except [access.viewer_for, access.writer_f
 
 // A hint's text can only be read through an attempt that has taken it.
 claim never uses Hints.up_to except [Attempt.hints_taken]
+
+// The answers can only be compared with a letter that she has entered, or be revealed a square at a
+// time by the route that's for that.
+claim never uses Solution.confirms except [Attempt.is_wrong_at]
+claim never uses Solution.letter_at except [Attempt.reveal_square]
+claim never uses Attempt.reveal_square except [coaching.reveal_square]
 
 fn add_routes(edit router: http.Router<Text>) {
   accounts.add_routes(edit router)

@@ -3,7 +3,7 @@ import json
 import tasks
 import server/scenarios { TestClient, anonymous, day, power_loss, start, wait }
 import ./samples
-import ./scenes { fill_in, log_in, publish, ring_answers, sign_up, take_hint }
+import ./scenes { fill_in, log_in, publish, ring_answers, show_square, sign_up, take_hint }
 
 fn with_server(scenario: fn()) { scenarios.run(main, scenario) }
 
@@ -120,5 +120,23 @@ test "a double tap gives one hint" with scenarios {
   with_ring((ann, path) => {
     replies = simulate(only: [], () => tasks.map_index(2, _ => take_hint(ann, path, "1-down", 1)))
     expect replies.all(reply => reply.json_at("hints") == `["Gentle 1-down"]`)
+  })
+}
+
+test "only the square that she asks for is revealed, and it stays" with scenarios {
+  with_ring((ann, path) => {
+    for position in [0, 4] {
+      expect show_square(ann, path, "1-across", position).status() == 404
+    }
+
+    shown = show_square(ann, path, "1-across", 3)
+    expect shown.json_at("grid") == `["..T",".#.","..."]`
+    expect shown.json_at("entries.0.revealed") == "[3]"
+    expect shown.json_at("entries.2.revealed") == "[1]"
+
+    expect fill_in(ann, path, "1-across", "CAR").status() == 409
+    expect ann.get(path).body == shown.body
+    expect fill_in(ann, path, "1-across", "CAT").json_at("entries.0.revealed") == "[3]"
+    expect fill_in(ann, path, "1-across", "...").body == shown.body
   })
 }

@@ -31,3 +31,7 @@ pub const ring_answers: List<(Text, Text)> = [
 pub fn take_hint(solver: TestClient, path: Str, entry: Str, level: Int) -> Reply {
   solver.put("{path}/entries/{entry}/hints/{level}", "")
 }
+
+pub fn show_square(solver: TestClient, path: Str, entry: Str, position: Int) -> Reply {
+  solver.put("{path}/entries/{entry}/revealed/{position}", "")
+}

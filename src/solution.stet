@@ -11,3 +11,5 @@ pub fn Solution.new(filled: Grid) -> Solution {
 }
 
 pub fn Solution.confirms(self, square: Square, letter: u8) -> Bool { @letters[square] == letter }
+
+pub fn Solution.letter_at(self, square: Square) -> u8 { @letters[square] }

@@ -49,6 +49,10 @@ pub State is saved_state.Stored {
     one_hint =
       all_steps(before, after, tx, (earlier, later) => later.is_within_one_hint_of(earlier))
     tx.guard_rule("hints come one level at a time", one_hint)
+
+    stays_revealed =
+      all_steps(before, after, tx, (earlier, later) => later.keeps_reveals_of(earlier))
+    tx.guard_rule("a revealed square stays revealed", stays_revealed)
   }
 }
 

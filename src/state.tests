@@ -49,6 +49,7 @@ fn anns_attempt() -> Attempt {
   puzzle = samples.ring_puzzle()
   var attempt = Attempt(puzzle)
   attempt.take_next_hint(puzzle.entries[0])
+  attempt.reveal_square(puzzle, 0)
   attempt
 }
 
@@ -61,6 +62,11 @@ test "hints come one level at a time" {
   expect not is_allowed(solver, state => save(edit state, solver, attempt))
 }
 
-test "a hint can't be given back" {
-  expect not is_allowed("ann", state => save(edit state, "ann", Attempt(samples.ring_puzzle())))
+test "neither a hint nor a revealed square can be given back" {
+  (puzzle, keeps_hint, keeps_square) = (samples.ring_puzzle(), each(true, false), each(true, false))
+  var attempt = Attempt(puzzle)
+  if keeps_hint { attempt.take_next_hint(puzzle.entries[0]) }
+  if keeps_square { attempt.reveal_square(puzzle, 0) } else { attempt.write(0, 'C') }
+  expect is_allowed("ann", state => save(edit state, "ann", attempt))
+    == (keeps_hint and keeps_square)
 }

@@ -4,7 +4,8 @@ import ./attempt { Attempt, Mark }
 import ./grid { block, Label }
 import ./puzzle { ClueType, Entry, Puzzle }
 
-// `row` and `column` are those of the first square, and count from 1.
+// `row` and `column` are those of the first square, and `revealed` lists positions in the entry.
+// They all count from 1.
 pub data EntryView {
   entry: Label,
   row: Int,
@@ -14,6 +15,7 @@ pub data EntryView {
   clue_type: ClueType,
   letters: Text,
   finished: Bool,
+  revealed: List<Int>,
   hints: List<Text>,
   hints_left: Int,
 }
@@ -21,6 +23,11 @@ pub data EntryView {
 pub EntryView is Json { clue_type as "type" }
 
 pub fn of_entry(puzzle: Puzzle, attempt: Attempt, entry: Entry) -> EntryView {
+  var revealed = List<Int>()
+  for at, square in entry.squares {
+    if attempt.is_revealed(square) { revealed.push(at + 1) }
+  }
+
   EntryView {
     entry: entry.label,
     row: entry.squares[0] / puzzle.width + 1,
@@ -30,6 +37,7 @@ pub fn of_entry(puzzle: Puzzle, attempt: Attempt, entry: Entry) -> EntryView {
     clue_type: entry.clue_type,
     letters: entry.squares.map(square => symbol(attempt.marks[square])).utf8_lossy(),
     finished: attempt.has_finished(entry),
+    revealed,
     hints: attempt.hints_taken(entry),
     hints_left: entry.hints.levels() - attempt.hint_level(entry.label),
   }
@@ -63,6 +71,6 @@ fn drawn_grid(puzzle: Puzzle, attempt: Attempt) -> List<Text> {
 fn symbol(mark: Mark) -> u8 {
   match mark {
     :empty => '.'
-    :entered(letter) => letter
+    :entered(letter) | :revealed(letter) => letter
   }
 }
