@@ -7,7 +7,12 @@ import ./puzzle { Entry, Puzzle }
 pub type Letter = u8 where it is 'A'..='Z'
 pub type Mark = empty | entered(Letter) | revealed(Letter)
 
-pub type Attempt { pub readonly marks: List<Mark>, hint_levels: Map<Label, Size> = Map() }
+pub type Attempt {
+  pub readonly marks: List<Mark>,
+  hint_levels: Map<Label, Size> = Map(),
+  told_wrong: Set<Label> = Set(),
+}
+
 pub Attempt is store.Row
 pub Attempt is Equal
 
@@ -115,3 +120,7 @@ pub fn Attempt.is_within_one_hint_of(self, earlier: Attempt) -> Bool {
   earlier.hint_levels.all((label, level) => @hint_level(label) >= level)
     and @hint_levels.values().sum() <= earlier.hint_levels.values().sum() + 1
 }
+
+pub fn Attempt.tell_wrong(edit self, entry: Entry) { @told_wrong.add(entry.label) }
+
+pub fn Attempt.was_told_wrong(self, entry: Entry) -> Bool { @told_wrong.has(entry.label) }

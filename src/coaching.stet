@@ -1,14 +1,17 @@
 // The routes for a solver who wants help.
 import error
+import json { Json }
 import server/http { Request, Response, SignedIn }
 import server/verbs { Verbs }
+import ./blockers
 import ./grid { Label }
 import ./solving { change_attempt }
-import ./views
+import ./views { EntryView }
 
 pub fn add_routes(edit router: http.Router<Text>) {
   router.write("PUT /puzzles/:id/entries/:entry/hints/:level", give_hint)
   router.write("PUT /puzzles/:id/entries/:entry/revealed/:position", reveal_square)
+  router.write("POST /puzzles/:id/stuck", explain_stuck)
 }
 
 // She names the level, so that a request that's sent twice can't cost her a second hint.
@@ -44,5 +47,22 @@ pub fn reveal_square(
     if not (1 <= position <= found.squares.size) { fail error.not_found() }
     attempt.reveal_square(puzzle, found.squares[position - 1])
     http.json_of(200, views.of_puzzle(puzzle, attempt))
+  })
+}
+
+// It doesn't say which entries are blocked, since that would point to the wrong squares.
+data Explanation { wrong_entry: EntryView?, blocks: Int }
+Explanation is Json { writes_null = true }
+
+fn explain_stuck(caller: SignedIn<Text>, request: Request, id: Str) -> Response {
+  change_attempt(caller, request, id, (puzzle, attempt) => {
+    found = blockers.worst(puzzle, attempt)
+      else return http.json_of(200, Explanation { wrong_entry: none, blocks: 0 })
+
+    attempt.tell_wrong(found)
+    http.json_of(200, Explanation {
+      wrong_entry: views.of_entry(puzzle, attempt, found),
+      blocks: blockers.blocked_by(puzzle, attempt, found),
+    })
   })
 }

@@ -140,3 +140,16 @@ test "only the square that she asks for is revealed, and it stays" with scenario
     expect fill_in(ann, path, "1-across", "...").body == shown.body
   })
 }
+
+test "she's told which entry is wrong, but not what it should be" with scenarios {
+  with_ring((ann, path) => {
+    expect ann.post("{path}/stuck", "").body == `{"wrong_entry":null,"blocks":0}`
+    _ = fill_in(ann, path, "1-across", "CUT")
+    expect ann.post("{path}/stuck", "").text_at("wrong_entry.entry") == "1-across"
+
+    _ = fill_in(ann, path, "3-across", "NET")
+    told = ann.post("{path}/stuck", "")
+    expect told.text_at("wrong_entry.entry") == "3-across" and told.int_at("blocks") == 2
+    expect told.text_at("wrong_entry.letters") == "NET" and not told.contains("WEB")
+  })
+}

@@ -1,4 +1,5 @@
 // Puzzles that the other tests share.
+import ./attempt { Attempt, Letter }
 import ./grid { Grid, Label, Rows }
 import ./puzzle { ClueType, Puzzle }
 import ./submission { SentClue, Submission }
@@ -22,3 +23,10 @@ pub fn clued(rows: Rows) -> Submission {
 pub fn ring() -> Submission { clued(["CAT", "O#U", "WEB"]) }
 
 pub fn ring_puzzle() -> Frozen<Puzzle> { Frozen.of(ring().to_puzzle("sam")) }
+
+// Returns an attempt in which she has entered these rows' letters.
+pub fn attempt_of(puzzle: Puzzle, rows: [Str]) -> Attempt {
+  var attempt = Attempt(puzzle)
+  for square, symbol in rows.join("").bytes { attempt.write(square, Letter.of(symbol)) }
+  attempt
+}
