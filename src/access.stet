@@ -3,6 +3,7 @@ import server/http
 import server/private_rows { Private, Reader }
 import server/saved_state { Tx }
 import ./attempt { Attempt }
+import ./record { Record }
 import ./state { State }
 
 // Who is asking. The field is private, so that handlers can't read a row themselves.
@@ -37,4 +38,13 @@ pub fn Viewer.attempt(self, state: State, puzzle_id: Str) -> Attempt {
 
 pub fn Viewer.save(self, edit state: State, puzzle_id: Str, take attempt: Attempt) {
   state.attempts.put((@reader.owner, puzzle_id), Private(@reader.owner, attempt))
+}
+
+pub fn Viewer.record(self, state: State) -> Record {
+  var record = Record()
+  for (_, puzzle_id) in state.attempts.all().under(@reader.owner).keys() {
+    record.add(state.puzzle(puzzle_id), @attempt(state, puzzle_id))
+  }
+
+  record
 }

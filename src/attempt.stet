@@ -70,7 +70,7 @@ pub fn Attempt.write(edit self, square: Square, letter: Letter?) {
 
 pub fn Attempt.reveal_square(edit self, puzzle: Puzzle, square: Square) {
   require square < @marks.size
-  claim @marks[square] is :revealed(letter) and puzzle.solution.confirms(square, letter)
+  claim @marks[square] is :revealed(letter) and puzzle.solution.has(square, letter)
   claim @differs_only_at(old self, square)
 
   letter = Letter.of(puzzle.solution.letter_at(square)) else panic("a block is in no entry")
@@ -124,3 +124,23 @@ pub fn Attempt.is_within_one_hint_of(self, earlier: Attempt) -> Bool {
 pub fn Attempt.tell_wrong(edit self, entry: Entry) { @told_wrong.add(entry.label) }
 
 pub fn Attempt.was_told_wrong(self, entry: Entry) -> Bool { @told_wrong.has(entry.label) }
+
+pub fn Attempt.has_reveal(self, entry: Entry) -> Bool {
+  entry.squares.any(square => @is_revealed(square))
+}
+
+pub fn Attempt.had_help(self, entry: Entry) -> Bool {
+  @hint_level(entry.label) > 0 or @has_reveal(entry) or @was_told_wrong(entry)
+}
+
+pub fn Attempt.solved_unaided(self, puzzle: Puzzle, entry: Entry) -> Bool {
+  // She entered every letter herself, and it's the right one. So a revealed square rules out any
+  // entry that passes through it.
+  spec is_own_work = every square in entry.squares {
+    @marks.get(square) is some(:entered(letter)) and puzzle.solution.has(square, letter)
+  }
+
+  claim result == (is_own_work and @hint_level(entry.label) == 0 and not @was_told_wrong(entry))
+
+  @has_solved(puzzle, entry) and not @had_help(entry)
+}

@@ -3,15 +3,19 @@ import error
 import json { Json }
 import server/http { Request, Response, SignedIn }
 import server/verbs { Verbs }
+import ./access
 import ./blockers
 import ./grid { Label }
+import ./puzzle { ClueType }
 import ./solving { change_attempt }
+import ./state { database }
 import ./views { EntryView }
 
 pub fn add_routes(edit router: http.Router<Text>) {
   router.write("PUT /puzzles/:id/entries/:entry/hints/:level", give_hint)
   router.write("PUT /puzzles/:id/entries/:entry/revealed/:position", reveal_square)
   router.write("POST /puzzles/:id/stuck", explain_stuck)
+  router.read("GET /record", show_record)
 }
 
 // She names the level, so that a request that's sent twice can't cost her a second hint.
@@ -65,4 +69,19 @@ fn explain_stuck(caller: SignedIn<Text>, request: Request, id: Str) -> Response 
       blocks: blockers.blocked_by(puzzle, attempt, found),
     })
   })
+}
+
+data TypeRecord { clue_type: ClueType, tried: Int, solved_unaided: Int }
+TypeRecord is Json { clue_type as "type" }
+
+data RecordView is Json { types: List<TypeRecord> }
+
+fn show_record(caller: SignedIn<Text>, request: Request) -> RecordView {
+  record = database.read(request, state => access.viewer_for(caller).record(state))
+  types = ClueType.all.map(clue_type => {
+    tally = record.tally(clue_type)
+    TypeRecord { clue_type, tried: tally.tried, solved_unaided: tally.solved_unaided }
+  })
+
+  RecordView { types: types.filter(line => line.tried > 0) }
 }

@@ -153,3 +153,16 @@ test "she's told which entry is wrong, but not what it should be" with scenarios
     expect told.text_at("wrong_entry.letters") == "NET" and not told.contains("WEB")
   })
 }
+
+test "a revealed square isn't credited in either direction" with scenarios {
+  with_ring((ann, path) => {
+    expect ann.get("/record").json_at("types") == "[]"
+    expect not show_square(ann, path, "1-across", 1).contains("solved_unaided")
+    for (entry, answer) in ring_answers { _ = fill_in(ann, path, entry, answer) }
+    expect ann.get(path).json_at("solved_unaided") == `["2-down","3-across"]`
+
+    _ = fill_in(ann, publish(log_in("sam"), samples.clued(["OX"])), "1-across", "OX")
+    expect ann.get("/record").json_at("types")
+      == `[{"type":"definition","tried":5,"solved_unaided":3}]`
+  })
+}

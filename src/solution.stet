@@ -13,3 +13,7 @@ pub fn Solution.new(filled: Grid) -> Solution {
 pub fn Solution.confirms(self, square: Square, letter: u8) -> Bool { @letters[square] == letter }
 
 pub fn Solution.letter_at(self, square: Square) -> u8 { @letters[square] }
+
+pub spec fn Solution.has(self, square: Square, letter: u8) -> Bool {
+  @letters.get(square) == some(letter)
+}

@@ -43,20 +43,29 @@ pub fn of_entry(puzzle: Puzzle, attempt: Attempt, entry: Entry) -> EntryView {
   }
 }
 
+// `solved_unaided` is left out until the whole puzzle is solved, since it says which entries are
+// right.
 pub data PuzzleView is Json {
   title: Text,
   solved: Bool,
+  solved_unaided: List<Label>?,
   grid: List<Text>,
   entries: List<EntryView>,
 }
 
 pub fn of_puzzle(puzzle: Puzzle, attempt: Attempt) -> PuzzleView {
+  solved = attempt.has_solved_all(puzzle)
   PuzzleView {
     title: puzzle.title,
-    solved: attempt.has_solved_all(puzzle),
+    solved,
+    solved_unaided: if solved { unaided_entries(puzzle, attempt) } else { none },
     grid: drawn_grid(puzzle, attempt),
     entries: puzzle.entries.map(entry => of_entry(puzzle, attempt, entry)),
   }
+}
+
+fn unaided_entries(puzzle: Puzzle, attempt: Attempt) -> List<Label> {
+  puzzle.entries.filter(entry => attempt.solved_unaided(puzzle, entry)).map(entry => entry.label)
 }
 
 fn drawn_grid(puzzle: Puzzle, attempt: Attempt) -> List<Text> {
