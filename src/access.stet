@@ -40,9 +40,11 @@ pub fn Viewer.save(self, edit state: State, puzzle_id: Str, take attempt: Attemp
   state.attempts.put((@reader.owner, puzzle_id), Private(@reader.owner, attempt))
 }
 
-pub fn Viewer.record(self, state: State) -> Record {
+// `except` is the id of a puzzle to leave out.
+pub fn Viewer.record(self, state: State, except: Str? = none) -> Record {
   var record = Record()
   for (_, puzzle_id) in state.attempts.all().under(@reader.owner).keys() {
+    if except == puzzle_id[..] { continue }
     record.add(state.puzzle(puzzle_id), @attempt(state, puzzle_id))
   }
 

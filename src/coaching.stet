@@ -1,21 +1,48 @@
 // The routes for a solver who wants help.
 import error
+import format
 import json { Json }
 import server/http { Request, Response, SignedIn }
 import server/verbs { Verbs }
 import ./access
+import ./attempt { Attempt }
 import ./blockers
 import ./grid { Label }
-import ./puzzle { ClueType }
+import ./puzzle { ClueType, Entry, Puzzle }
+import ./record { Record }
 import ./solving { change_attempt }
 import ./state { database }
+import ./suggestions
 import ./views { EntryView }
 
 pub fn add_routes(edit router: http.Router<Text>) {
+  router.read("GET /puzzles/:id/next", suggest)
   router.write("PUT /puzzles/:id/entries/:entry/hints/:level", give_hint)
   router.write("PUT /puzzles/:id/entries/:entry/revealed/:position", reveal_square)
   router.write("POST /puzzles/:id/stuck", explain_stuck)
   router.read("GET /record", show_record)
+}
+
+data Suggestion { entry: format.Flat<EntryView>, filled_crossings: Int, opens: Int }
+data Advice { suggestion: Suggestion? }
+Advice is Json { writes_null = true }
+
+fn advice(puzzle: Puzzle, attempt: Attempt, record: Record, chosen: Entry?) -> Advice {
+  entry = chosen else return Advice { suggestion: none }
+  suggestions.Prospect { filled_crossings, opens, .. } =
+    suggestions.prospect_of(entry, attempt, record)
+  view = views.of_entry(puzzle, attempt, entry)
+  Advice { suggestion: Suggestion { entry: format.Flat(view), filled_crossings, opens } }
+}
+
+fn suggest(caller: SignedIn<Text>, request: Request, id: Str) -> Advice {
+  database.read(request, state => {
+    viewer = access.viewer_for(caller)
+    (puzzle, attempt) = (state.puzzle(id), viewer.attempt(state, id))
+    var record = viewer.record(state, except: id)
+    record.add_unchecked(puzzle, attempt)
+    advice(puzzle, attempt, record, suggestions.best(puzzle.entries, attempt, record))
+  })
 }
 
 // She names the level, so that a request that's sent twice can't cost her a second hint.

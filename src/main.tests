@@ -166,3 +166,36 @@ test "a revealed square isn't credited in either direction" with scenarios {
       == `[{"type":"definition","tried":5,"solved_unaided":3}]`
   })
 }
+
+test "following the suggestions takes her through the puzzle, with no hints" with scenarios {
+  with_ring((ann, path) => {
+    for (entry, answer) in ring_answers {
+      next = ann.get("{path}/next")
+      expect next.text_at("suggestion.entry") == entry and next.json_at("suggestion.hints") == "[]"
+      expect next.int_at("suggestion.filled_crossings") + next.int_at("suggestion.opens") == 2
+      _ = fill_in(ann, path, entry, answer)
+    }
+
+    expect ann.get("{path}/next").body == `{"suggestion":null}`
+  })
+}
+
+test "her record shapes the suggestion, from this puzzle and from earlier ones" with scenarios {
+  with_server(() => {
+    var sent = samples.clued(["OX#GO#UP"])
+    for at in [0, 2] { sent.clues[at].clue_type = :anagram }
+    (sam, ann) = (sign_up("sam"), sign_up("ann"))
+    monday = publish(sam, sent)
+
+    // Whether she's right makes no difference while it's the puzzle in hand.
+    for letters in ["XO", "OX"] {
+      _ = fill_in(ann, monday, "1-across", letters)
+      expect ann.get("{monday}/next").text_at("suggestion.entry") == "3-across"
+    }
+
+    sent.clues[0].clue_type = :pun
+    tuesday = publish(sam, sent)
+    expect ann.get("{tuesday}/next").text_at("suggestion.entry") == "3-across"
+    expect sam.get("{tuesday}/next").text_at("suggestion.entry") == "1-across"
+  })
+}

@@ -2,6 +2,7 @@
 // needed, so a later hint or reveal can't leave it stale.
 import ./attempt { Attempt }
 import ./puzzle { ClueType, Puzzle }
+import ./solution { Solution }
 
 pub data Tally { tried: Size = 0, solved_unaided: Size = 0 } where solved_unaided <= tried
 
@@ -17,6 +18,16 @@ pub fn Record.add(edit self, puzzle: Puzzle, attempt: Attempt) {
     if attempt.has_finished(entry) or attempt.had_help(entry) {
       @count(entry.clue_type, attempt.solved_unaided(puzzle, entry))
     }
+  }
+}
+
+// Counts the entries that she has finished, taking her letters on trust. This is for the puzzle in
+// hand, where a suggestion mustn't let on which of them are right.
+pub fn Record.add_unchecked(edit self, puzzle: Puzzle, attempt: Attempt) {
+  claim never uses Solution.confirms
+
+  for entry in puzzle.entries {
+    if attempt.has_finished(entry) { @count(entry.clue_type, not attempt.had_help(entry)) }
   }
 }
 
