@@ -17,6 +17,7 @@ import ./views { EntryView }
 
 pub fn add_routes(edit router: http.Router<Text>) {
   router.read("GET /puzzles/:id/next", suggest)
+  router.write("POST /puzzles/:id/nudge", nudge)
   router.write("PUT /puzzles/:id/entries/:entry/hints/:level", give_hint)
   router.write("PUT /puzzles/:id/entries/:entry/revealed/:position", reveal_square)
   router.write("POST /puzzles/:id/stuck", explain_stuck)
@@ -28,6 +29,8 @@ data Advice { suggestion: Suggestion? }
 Advice is Json { writes_null = true }
 
 fn advice(puzzle: Puzzle, attempt: Attempt, record: Record, chosen: Entry?) -> Advice {
+  proved require if chosen is some(suggested) { not attempt.has_finished(suggested) }
+
   entry = chosen else return Advice { suggestion: none }
   suggestions.Prospect { filled_crossings, opens, .. } =
     suggestions.prospect_of(entry, attempt, record)
@@ -42,6 +45,20 @@ fn suggest(caller: SignedIn<Text>, request: Request, id: Str) -> Advice {
     var record = viewer.record(state, except: id)
     record.add_unchecked(puzzle, attempt)
     advice(puzzle, attempt, record, suggestions.best(puzzle.entries, attempt, record))
+  })
+}
+
+// Suggests a clue that has a hint left, and gives her the gentlest one.
+fn nudge(caller: SignedIn<Text>, request: Request, id: Str) -> Response {
+  // This may read years of puzzles, so it's kept out of the change, which other writers wait for.
+  elsewhere = database.read(request, state => access.viewer_for(caller).record(state, except: id))
+  change_attempt(caller, request, id, (puzzle, attempt) => {
+    var record = copy elsewhere
+    record.add_unchecked(puzzle, attempt)
+    with_hints = puzzle.entries.filter(entry => attempt.has_hint_left(entry))
+    chosen = suggestions.best(with_hints, attempt, record)
+    if chosen is some(entry) { attempt.take_next_hint(entry) }
+    http.json_of(200, advice(puzzle, attempt, record, chosen))
   })
 }
 

@@ -199,3 +199,28 @@ test "her record shapes the suggestion, from this puzzle and from earlier ones" 
     expect sam.get("{tuesday}/next").text_at("suggestion.entry") == "1-across"
   })
 }
+
+test "each nudge gives one more hint on an unfinished entry, until they run out" with scenarios {
+  with_ring((ann, path) => {
+    _ = fill_in(ann, path, "1-across", "CAT")
+    for entry in ["1-down", "2-down", "3-across"] {
+      for level in 1..=2 {
+        nudged = ann.post("{path}/nudge", "")
+        expect nudged.text_at("suggestion.entry") == entry
+        expect nudged.int_at("suggestion.hints.size") == level
+      }
+    }
+
+    expect ann.post("{path}/nudge", "").body == `{"suggestion":null}`
+    expect ann.get("{path}/next").text_at("suggestion.letters") == "C.."
+  })
+}
+
+test "whatever fails, a nudge that's retried under its key gives one hint" with scenarios {
+  with_ring((ann, path) => {
+    keyed = ann.with_header("idempotency-key", "k")
+    _ = simulate(() => keyed.post("{path}/nudge", ""))
+    expect keyed.post("{path}/nudge", "").json_at("suggestion.hints") == `["Gentle 1-across"]`
+    expect ann.get(path).json_at("entries.0.hints") == `["Gentle 1-across"]`
+  })
+}
