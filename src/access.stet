@@ -1,9 +1,11 @@
 // Who may see what. Every member may solve any puzzle, but an attempt is its solver's alone.
+import error
 import server/http
 import server/private_rows { Private, Reader }
 import server/saved_state { Tx }
 import ./attempt { Attempt }
 import ./record { Record }
+import ./report { Report }
 import ./state { State }
 
 // Who is asking. The field is private, so that handlers can't read a row themselves.
@@ -49,4 +51,26 @@ pub fn Viewer.record(self, state: State, except: Str? = none) -> Record {
   }
 
   record
+}
+
+// Only a puzzle's setter may see its report. Their own trial run isn't counted.
+pub fn Viewer.report(self, state: State, puzzle_id: Str) -> Report {
+  claim if succeeds {
+    state.puzzles.row(puzzle_id) is some(row) and row.setter == @reader.owner
+  }
+
+  puzzle = state.puzzle(puzzle_id)
+  if puzzle.setter != @reader.owner {
+    fail error.forbidden("only its setter may see this", code: "not_setter")
+  }
+
+  var report = Report(puzzle)
+  for row in state.attempts.all_with_key(it => it.puzzle, puzzle_id) {
+    stored = row.value()
+    if stored.owner == puzzle.setter { continue }
+    attempt = stored.read(private_rows.read_as(stored.owner)) else panic("an owner can read a row")
+    report.add(puzzle, attempt)
+  }
+
+  report
 }

@@ -19,8 +19,13 @@ import ./solution { Solution }
 import ./solving
 import ./state { database }
 
-// An attempt can only be read for its solver. That takes this claim and those in access.stet.
-claim never uses private_rows.read_as except [access.viewer_for, access.writer_for]
+// An attempt can only be read for its solver, or counted in a report for its puzzle's setter.
+// That takes this claim and those in access.stet.
+claim never uses private_rows.read_as except [
+  access.viewer_for,
+  access.writer_for,
+  access.Viewer.report,
+]
 
 // A hint's text can only be read through an attempt that has taken it.
 claim never uses Hints.up_to except [Attempt.hints_taken]

@@ -224,3 +224,23 @@ test "whatever fails, a nudge that's retried under its key gives one hint" with 
     expect ann.get(path).json_at("entries.0.hints") == `["Gentle 1-across"]`
   })
 }
+
+test "the setter, and nobody else, sees which clues needed help" with scenarios {
+  with_ring((ann, path) => {
+    (sam, bo) = (log_in("sam"), sign_up("bo"))
+    for solver in [ann, bo, sam] { _ = take_hint(solver, path, "1-across", 1) }
+    _ = take_hint(ann, path, "1-across", 2)
+    _ = show_square(ann, path, "1-across", 1)
+    for (entry, answer) in ring_answers { _ = fill_in(ann, path, entry, answer) }
+    _ = fill_in(bo, path, "3-across", "NET")
+    _ = bo.post("{path}/stuck", "")
+
+    report = sam.get("{path}/report")
+    expect report.int_at("solvers") == 2
+    fields = ["solved_unaided", "needed_help", "took_hint", "had_reveal", "told_wrong"]
+    lines =
+      List.filled_by(4, at => fields.map(name => report.json_at("clues.{at}.{name}")).join(" "))
+    expect lines == ["0 2 [2,1] 1 0", "0 1 [0,0] 1 0", "1 0 [0,0] 0 0", "1 1 [0,0] 0 1"]
+    expect ann.get("{path}/report").status() == 403
+  })
+}

@@ -2,10 +2,14 @@
 import json { Json }
 import server/http { Created, Reply, Request, Response, SignedIn }
 import server/verbs { Verbs }
+import ./access
+import ./report { Report }
 import ./state { database }
 import ./submission { Submission }
 
 pub fn add_routes(edit router: http.Router<Text>) {
+  router.read("GET /puzzles/:id/report", show_report)
+
   // The largest puzzle has about 1 MB of clues and hints.
   router.with(http.Options { max_body: 2 << 20, cpu: 1s }, group => {
     group.write("POST /puzzles", submit)
@@ -22,4 +26,8 @@ fn submit(caller: SignedIn<Text>, request: Request, sent: Submission) -> Respons
     state.puzzles.insert(id, puzzle)
     Created(Published { id }).respond()
   })
+}
+
+fn show_report(caller: SignedIn<Text>, request: Request, id: Str) -> Report {
+  database.read(request, state => access.viewer_for(caller).report(state, id))
 }

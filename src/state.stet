@@ -8,11 +8,18 @@ import ./access
 import ./attempt { Attempt }
 import ./puzzle { Puzzle }
 
+pub data AttemptIndexes { puzzle: store.Index<Text> }
+
+pub AttemptIndexes is store.Indexes<(Text, Text), Private<Attempt>> {
+  fn add_keys(edit self, key: (Text, Text), _row: Private<Attempt>) { @puzzle.add(key.1) }
+}
+
 pub type State {
   pub puzzles: store.Table<Text, Frozen<Puzzle>> = store.Table(),
 
   // By solver and puzzle. Only access.stet can look inside a row.
-  pub attempts: store.Table<(Text, Text), Private<Attempt>> = store.Table(),
+  pub attempts: store.Table<(Text, Text), Private<Attempt>, store.InMemory, AttemptIndexes> =
+    store.Table(),
 }
 
 pub State is store.Tables

@@ -1,0 +1,44 @@
+// What a setter learns about a puzzle. It's only counts, with no solver's name or letters.
+import json { Json }
+import ./attempt { Attempt }
+import ./grid { Label }
+import ./puzzle { ClueType, Puzzle }
+
+pub data ClueReport {
+  entry: Label,
+  clue: Text,
+  clue_type: ClueType,
+  solved_unaided: Size = 0,
+  needed_help: Size = 0,  // A solver counts once here, however many of the kinds below she had.
+  took_hint: List<Size>,  // For each level.
+  had_reveal: Size = 0,
+  told_wrong: Size = 0,
+}
+
+pub ClueReport is Json { clue_type as "type" }
+
+// `clues` is in the order of the puzzle's entries.
+pub data Report is Json { solvers: Size = 0, clues: List<ClueReport> }
+
+pub fn Report.new(puzzle: Puzzle) -> Report {
+  clues = puzzle.entries.map(entry => ClueReport {
+    entry: entry.label,
+    clue: entry.clue,
+    clue_type: entry.clue_type,
+    took_hint: List.filled(entry.hints.levels(), 0),
+  })
+
+  Report { clues }
+}
+
+pub fn Report.add(edit self, puzzle: Puzzle, attempt: Attempt) {
+  @solvers += 1
+  for at, entry in puzzle.entries {
+    edit clue = @clues[at]
+    if attempt.solved_unaided(puzzle, entry) { clue.solved_unaided += 1 }
+    if attempt.had_help(entry) { clue.needed_help += 1 }
+    for level in 0..attempt.hint_level(entry.label) { clue.took_hint[level] += 1 }
+    if attempt.has_reveal(entry) { clue.had_reveal += 1 }
+    if attempt.was_told_wrong(entry) { clue.told_wrong += 1 }
+  }
+}
