@@ -8,6 +8,17 @@ import ./access
 import ./attempt { Attempt }
 import ./puzzle { Puzzle }
 
+const max_clues_per_setter = 200_000
+const max_attempts_per_solver = 10_000
+
+pub data PuzzleIndexes { clues_set_by: store.Index<Text> }
+
+pub PuzzleIndexes is store.Indexes<Text, Frozen<Puzzle>> {
+  fn add_keys(edit self, _id: Text, puzzle: Frozen<Puzzle>) {
+    @clues_set_by.add_amount(puzzle.setter, puzzle.entries.size)
+  }
+}
+
 pub data AttemptIndexes { puzzle: store.Index<Text> }
 
 pub AttemptIndexes is store.Indexes<(Text, Text), Private<Attempt>> {
@@ -15,7 +26,7 @@ pub AttemptIndexes is store.Indexes<(Text, Text), Private<Attempt>> {
 }
 
 pub type State {
-  pub puzzles: store.Table<Text, Frozen<Puzzle>> = store.Table(),
+  pub puzzles: store.Table<Text, Frozen<Puzzle>, store.InMemory, PuzzleIndexes> = store.Table(),
 
   // By solver and puzzle. Only access.stet can look inside a row.
   pub attempts: store.Table<(Text, Text), Private<Attempt>, store.InMemory, AttemptIndexes> =
@@ -60,6 +71,19 @@ pub State is saved_state.Stored {
     stays_revealed =
       all_steps(before, after, tx, (earlier, later) => later.keeps_reveals_of(earlier))
     tx.guard_rule("a revealed square stays revealed", stays_revealed)
+
+    // A request may break these two. They have messages, so it gets 409 and not 500.
+    tx.guard_rule(
+      "a setter's clues are within the quota",
+      puzzles.sum_by(it => it.clues_set_by, tx.user_id) <= max_clues_per_setter,
+      message: "You have submitted too many clues.",
+    )
+
+    tx.guard_rule(
+      "a solver's attempts are within the quota",
+      attempts.count_under(tx.user_id) <= max_attempts_per_solver,
+      message: "You have started too many puzzles.",
+    )
   }
 }
 

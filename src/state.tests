@@ -8,6 +8,10 @@ fn is_allowed(user_id: Str, make_edit: fn(edit State)) -> Bool {
   var before = State {}
   before.puzzles.insert("p", samples.ring_puzzle())
   save(edit before, "ann", anns_attempt())
+  is_allowed_from(before, user_id, make_edit)
+}
+
+fn is_allowed_from(before: State, user_id: Str, make_edit: fn(edit State)) -> Bool {
   var after = copy before, tx = saved_state.fake_tx(user_id, Moment.epoch())
   make_edit(edit after)
   saved_state.run_rules(before, after, edit tx)
@@ -69,4 +73,27 @@ test "neither a hint nor a revealed square can be given back" {
   if keeps_square { attempt.reveal_square(puzzle, 0) } else { attempt.write(0, 'C') }
   expect is_allowed("ann", state => save(edit state, "ann", attempt))
     == (keeps_hint and keeps_square)
+}
+
+test "a setter has at most 200,000 clues" {
+  (puzzle, extra) = (samples.clued(List.filled(25, "X".repeat(25))).to_puzzle("cy"), each(0, 1))
+  shared_puzzle = Frozen.of(puzzle)  // It has 50 clues.
+  allowed = is_allowed("cy", state => {
+    for i in 0..4_000 + extra { state.puzzles.insert("{i}", shared_puzzle) }
+  })
+
+  expect allowed == (extra == 0)
+}
+
+test "a solver has at most 10,000 attempts" {
+  (puzzle, count) = (samples.ring_puzzle(), each(10_000, 10_001))
+  var before = State {}
+  for i in 0..count { before.puzzles.insert("{i}", puzzle) }
+  allowed = is_allowed_from(before, "bo", state => {
+    for i in 0..count {
+      state.attempts.put(("bo", "{i}"), Private("bo", Attempt(puzzle)))
+    }
+  })
+
+  expect allowed == (count == 10_000)
 }
