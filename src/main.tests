@@ -1,7 +1,10 @@
 // These tests run the real server on a simulated network, disk and clock.
 import json
 import tasks
+import server/access_test { Customer }
+import server/request_search
 import server/scenarios { TestClient, anonymous, day, power_loss, start, wait }
+import server/two_worlds
 import ./samples
 import ./scenes { fill_in, log_in, publish, ring_answers, show_square, sign_up, take_hint }
 
@@ -243,4 +246,81 @@ test "the setter, and nobody else, sees which clues needed help" with scenarios 
     expect lines == ["0 2 [2,1] 1 0", "0 1 [0,0] 1 0", "1 0 [0,0] 0 0", "1 1 [0,0] 0 1"]
     expect ann.get("{path}/report").status() == 403
   })
+}
+
+// Creates a member who has set a puzzle and started on it.
+fn set_up_customer(name: Str) -> Customer {
+  (member, spare) = (sign_up(name), log_in(name))
+  var sent = samples.ring()
+  sent.title = "By {name}"
+  sent.clues[0].clue = "A pet for {name}"
+  path = publish(member, sent)
+  try_everything(member, path)
+  Customer { people: [member], leavers: [(spare, spare.new_request("POST", "/logout", ""))] }
+}
+
+fn try_everything(solver: TestClient, path: Str) {
+  expect fill_in(solver, path, "3-across", "ZZZ").status() == 200
+  expect take_hint(solver, path, "1-across", 1).status() == 200
+  expect show_square(solver, path, "1-across", 1).status() == 200
+  expect solver.post("{path}/stuck", "").status() == 200
+  expect solver.post("{path}/nudge", "").status() == 200
+}
+
+// Any member may solve any puzzle. Its report is the one thing under its path that isn't shared.
+test "each route keeps members apart" with scenarios {
+  set_time_limit(5m)
+  access_test.run(with_server, set_up_customer, [:shared("/puzzles/* except /puzzles/:id/report")])
+}
+
+test "no sequence of requests breaks a rule" (seed: request_search.Seed) with scenarios {
+  request_search.run(with_server, seed, set_up_customer)
+}
+
+test "another solver can't tell what Ann has done" with scenarios {
+  two_worlds.run(with_server, worlds => {
+    (ann, bo, path) = (sign_up("ann"), sign_up("bo"), publish(sign_up("sam"), samples.ring()))
+    try_everything(bo, publish(bo, samples.ring()))
+    _ = worlds.secretly(owner: ann, outsiders: [bo, anonymous()], () => {
+      try_everything(ann, path)
+      ann.get(path)
+    })
+  })
+}
+
+test "a setter can't tell which wrong letters Ann has entered" with scenarios {
+  two_worlds.run(with_server, worlds => {
+    (ann, sam) = (sign_up("ann"), sign_up("sam"))
+    path = publish(sam, samples.ring())
+    try_everything(sam, path)
+    _ = worlds.secretly_either(
+      owner: ann,
+      outsiders: [sam],
+      () => fill_in(ann, path, "1-across", "DOG"),
+      () => fill_in(ann, path, "1-across", "HEN"),
+    )
+  })
+}
+
+// The two grids agree only on the one square that she asks to see.
+test "nothing that Ann is sent depends on a letter that she hasn't entered or asked to see"
+    with scenarios {
+  two_worlds.run(
+    with_server,
+    worlds => {
+      (ann, sam) = (sign_up("ann"), sign_up("sam"))
+      published = worlds.secretly_either(
+        owner: sam,
+        outsiders: [ann, anonymous()],
+        () => sam.post("/puzzles", json.encode(samples.ring())),
+        () => sam.post("/puzzles", json.encode(samples.clued(["CUP", "A#I", "RUN"]))),
+      )
+
+      path = "/puzzles/{published.text_at("id")}"
+      _ = show_square(sam, path, "1-across", 2)
+      _ = publish(ann, samples.ring())
+      try_everything(ann, path)
+    },
+    except: ["PUT /puzzles/:id/entries/:entry/revealed/:position"],
+  )
 }
