@@ -5,6 +5,7 @@ import server/access_test { Customer }
 import server/request_search
 import server/scenarios { TestClient, anonymous, day, power_loss, start, wait }
 import server/two_worlds
+import ./model { Model, Step }
 import ./samples
 import ./scenes { fill_in, log_in, publish, ring_answers, show_square, sign_up, take_hint }
 
@@ -323,4 +324,16 @@ test "nothing that Ann is sent depends on a letter that she hasn't entered or as
     },
     except: ["PUT /puzzles/:id/entries/:entry/revealed/:position"],
   )
+}
+
+test "any ride agrees with a pencil-and-paper model" (steps: List<Step>) with scenarios {
+  set_time_limit(120s)
+  with_server(() => {
+    (ann, path) = (sign_up("ann"), publish(sign_up("sam"), samples.clued(model.rows)))
+    var paper = Model {}
+    for step in steps {
+      paper.play(step, ann, path)
+      paper.compare(ann, path)
+    }
+  })
 }
