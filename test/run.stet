@@ -5,12 +5,13 @@ import json { Json }
 import settings
 import unix
 import web
+import ../src/grid { Grid, Row, max_side }
 
 data Login is Json { name: Text, password: Text }
 data Joined is Json { token: Text }
 data Clue { entry: Text, clue_type: Text = "definition", clue: Text, hints: List<Text> }
 Clue is Json { clue_type as "type" }
-data Puzzle is Json { title: Text, grid: List<Text>, clues: List<Clue> }
+data Puzzle is Json { title: Text, grid: List<Row>, clues: List<Clue> }
 data Published is Json { id: Text }
 
 // Starts the server, and waits until it says that it's ready.
@@ -22,16 +23,47 @@ fn start() -> exec.Child {
   server
 }
 
+// Returns a full-sized grid of two-letter entries, each with as much text as is allowed. The text
+// is made of near misses of the answer, which are the slowest to check.
+fn largest_puzzle() -> Puzzle {
+  var rows = List<Row>()
+  for row in 0..max_side - 1 { rows.push("AB#".repeat(max_side)[row..row + max_side]) }
+  rows.push("AB#".repeat(8) + "#")
+
+  text = "a ".repeat(200)
+  clues = Grid { rows }.slots().map(slot => {
+    Clue { entry: "{slot.label}", clue: text, hints: List.filled(5, text) }
+  })
+
+  Puzzle { title: "The largest", grid: rows, clues }
+}
+
 fn main() {
   url = settings.url("URL") else panic("URL isn't set")
   var api = web.Client { site: web.site(url) }
-  server = start()
+  var server = start()
   login = Login { name: "ann", password: "a long password" }
   token = api.post_json<Joined>("/join", json.encode(login)).token
   api.auth = web.bearer_from_secret(copy token, url)
-  clue = Clue { entry: "1-across", clue: "Beast", hints: ["It pulls a cart"] }
-  sent = Puzzle { title: "Tiny", grid: ["OX"], clues: [clue] }
-  _ = api.post_json<Published>("/puzzles", json.encode(sent))
+
+  sent = largest_puzzle()
+  id = api.post_json<Published>("/puzzles", json.encode(sent)).id
+  wrong_letters = web.Request { method: "PUT", body: :json(`{"letters":"Z."}`) }
+  for clue in sent.clues {
+    _ = api.request("/puzzles/{id}/entries/{clue.entry}", wrong_letters)
+  }
+
+  // Each of these fails unless it gets a 2xx.
+  _ = api.request("/puzzles/{id}/entries/1-across/hints/1", web.Request { method: "PUT" })
+  _ = api.request("/puzzles/{id}/entries/1-across/revealed/1", web.Request { method: "PUT" })
+  for route in ["nudge", "stuck"] { _ = api.post("/puzzles/{id}/{route}", :empty) }
+  for route in ["next", "report"] { _ = api.get("/puzzles/{id}/{route}") }
+  for route in ["puzzles", "record"] { _ = api.get("/{route}") }
+
+  saved = api.get("/puzzles/{id}").body
+  _ = exec.stop(server, :kill, 0s)
+  server = start()
+  if api.get("/puzzles/{id}").body != saved { panic("her letters are lost") }
 
   // On Windows, :term is a kill.
   stopped = exec.stop(server, :term, 10s)
