@@ -1,7 +1,7 @@
 // An entry's hints. They're private to this small module, so nothing can print or send them whole.
 import server/store
 
-pub type Hint = Text where not it.is_blank() and it.size <= 400, "must be 1 to 400 bytes"
+pub type Hint = Text where not it.is_blank() and it.size <= 400, "can't be blank or over 400 bytes"
 
 // From the gentlest to the strongest.
 pub type Ladder = List<Hint> where 1 <= it.size <= 5, "must be 1 to 5 hints"

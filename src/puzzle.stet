@@ -5,9 +5,9 @@ import ./grid { Label, Square }
 import ./hints { Hints }
 import ./solution { Solution }
 
-pub type Title = Text where not it.is_blank() and it.size <= 200, "must be 1 to 200 bytes"
+pub type Title = Text where not it.is_blank() and it.size <= 200, "can't be blank or over 200 bytes"
 
-pub type Clue = Text where not it.is_blank() and it.size <= 400, "must be 1 to 400 bytes"
+pub type Clue = Text where not it.is_blank() and it.size <= 400, "can't be blank or over 400 bytes"
 
 pub type ClueType =
   | definition
