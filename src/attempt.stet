@@ -101,6 +101,7 @@ pub fn Attempt.has_hint_left(self, entry: Entry) -> Bool {
 }
 
 pub fn Attempt.hints_taken(self, entry: Entry) -> List<Text> {
+  claim result.size == @hint_level(entry.label)
   claim result == entry.hints.up_to(@hint_level(entry.label))
 
   entry.hints.up_to(@hint_level(entry.label))
