@@ -1,5 +1,6 @@
 // These tests run the real server on a simulated network, disk and clock.
 import json
+import random
 import tasks
 import server/access_test { Customer }
 import server/request_search
@@ -328,6 +329,16 @@ test "nothing that Ann is sent depends on a letter that she hasn't entered or as
 
 test "any ride agrees with a pencil-and-paper model" (steps: List<Step>) with scenarios {
   set_time_limit(120s)
+  ride(steps)
+}
+
+test "long rides agree with the model too" with scenarios {
+  set_time_limit(120s)
+  var rng = random.new(each(0..20))
+  ride(List.filled_by(60, _ => model.draw_step(edit rng)))
+}
+
+fn ride(steps: [Step]) {
   with_server(() => {
     (ann, path) = (sign_up("ann"), publish(sign_up("sam"), samples.clued(model.rows)))
     var paper = Model {}

@@ -1,6 +1,7 @@
 // A plain model of one solver on one grid, written from the rules. It calls none of the server's
 // code, and only compares itself with the replies.
 import json
+import random { Rng }
 import server/scenarios { Reply, TestClient }
 import ./grid { Rows }
 import ./scenes { fill_in, show_square, take_hint }
@@ -26,6 +27,19 @@ pub type Step =
   | show(Word, OneToThree)
   | nudge
   | ask_why
+
+// Mostly writing, and mostly right, so that entries get solved before help has touched them all.
+pub fn draw_step(edit rng: Rng) -> Step {
+  word = Word.all[rng.below(6)]
+  strokes = [Stroke.right, :right, :right, :wrong, :blank, :blank]
+  match rng.below(12) {
+    0 => :hint(word, rng.below(3) + 1)
+    1 => :show(word, rng.below(3) + 1)
+    2 => :nudge
+    3 => :ask_why
+    else => :write(word, [strokes[rng.below(6)], strokes[rng.below(6)], strokes[rng.below(6)]])
+  }
+}
 
 pub data Model {
   letters: [u8; 9] = ['.'; 9],
