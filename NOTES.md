@@ -15,3 +15,12 @@
 6. When I ask why I'm stuck, the entry I'm shown really is wrong, and no wrong entry blocks more.
 
 ## Other rules
+- A wrong entry is one that holds a wrong letter, finished or not. It blocks each entry that crosses it at a wrong letter, but an unfinished entry never blocks a finished one. A tie goes to the entry with the fewest empty squares.
+- Any other tie goes to the lowest number, with across before down.
+- Help is permanent, even if it came after she had the entry right. A hint counts only against its own entry.
+- Erasing an entry erases its crossing letters too, but leaves revealed ones. Writing another letter over a revealed one gets 409, and none of that entry is saved.
+- In her record, an entry is tried once she has finished it or had help with it.
+- A suggestion uses her record from other puzzles, and the entries that she has finished in this one, which it takes to be right. So it never checks this grid for her. `GET /record` does count what's right in every puzzle.
+- A suggestion scores up to 500 for the share of the entry's squares that are filled crossings, 300 for her rate with its type, and 200 for the entries that it would give a letter to.
+- A nudge passes over entries that have no hints left.
+- A report counts those who have entered a letter or had help. It leaves out the setter, and members who have left.

@@ -1,4 +1,14 @@
-// A crossword coach. NOTES.md lists what must always hold.
+// A crossword coach. setting.stet, solving.stet and coaching.stet have its routes.
+//
+// What must never happen, and what stops it:
+// - A solver is shown a letter that she didn't enter or ask for. The claims below limit who reads a
+//   Solution, and views.stet draws the grid from her own marks.
+// - She skips a level of hint. `State.rules` refuses that, whichever route tries.
+// - A revealed square counts as unaided. `Attempt.solved_unaided` claims that it doesn't, and
+//   `State.rules` keeps the square revealed.
+// - A finished entry is suggested. `coaching.advice` can't be given one.
+// - Someone else sees or changes her letters. access.stet and `State.rules` refuse that.
+// - She's told that a right entry is wrong. `blockers.worst` claims that she isn't.
 
 import cores
 import settings
