@@ -52,7 +52,7 @@ A grid is up to 25 by 25 capital letters, with `#` for a block, and is numbered 
 
 | Rule | Proved | Checked at every save | Only tested |
 |-|-|-|-|
-| No letter is given away | Only the reveal route can take a letter out of the answers, and revealing a square changes no other | | That it's the square she named, and that her replies are the same for two puzzles whose unseen letters differ |
+| No letter is given away | Only the reveal route reads a letter of the answers. Other routes can only ask whether an entered letter is right. Revealing a square changes no other | | That it's the square she named, and that her replies are the same for two puzzles whose unseen letters differ |
 | Hints come one level at a time | Taking a hint raises that entry's level by one, and no other's. Hints can only be read up to an attempt's level | A request adds at most one hint, and takes none back | That a retry doesn't take a second |
 | A revealed square is never unaided | An entry counts as unaided exactly when every square has the right letter, entered and not revealed, and she had no hint for it and wasn't told that it's wrong. Writing can't change a revealed square | A revealed square stays revealed | The totals in her record and the setter's report |
 | A finished entry is never suggested | A suggested entry has an empty square, and no unfinished candidate scores higher | | The score, and which entries are the candidates |
