@@ -126,6 +126,10 @@ pub fn Attempt.tell_wrong(edit self, entry: Entry) { @told_wrong.add(entry.label
 
 pub fn Attempt.was_told_wrong(self, entry: Entry) -> Bool { @told_wrong.has(entry.label) }
 
+pub fn Attempt.keeps_told_wrong_of(self, earlier: Attempt) -> Bool {
+  @told_wrong.has_all(earlier.told_wrong)
+}
+
 pub fn Attempt.has_reveal(self, entry: Entry) -> Bool {
   entry.squares.any(square => @is_revealed(square))
 }

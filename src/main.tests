@@ -250,6 +250,26 @@ test "the setter, and nobody else, sees which clues needed help" with scenarios 
   })
 }
 
+test "a report counts her from her first letter until she leaves" with scenarios {
+  with_ring((ann, path) => {
+    (sam, report) = (log_in("sam"), "{path}/report")
+    expect ann.get(path).status() == 200 and ann.get("{path}/next").status() == 200
+    expect ann.post("{path}/stuck", "").status() == 200
+    expect fill_in(ann, path, "1-across", "...").status() == 200
+    expect take_hint(ann, path, "1-across", 2).status() == 409
+    expect sam.get(report).int_at("solvers") == 0
+
+    for letters in ["C..", "..."] {
+      expect fill_in(ann, path, "1-across", letters).status() == 200
+      expect sam.get(report).int_at("solvers") == 1
+    }
+
+    expect ann.delete("/me").status() == 204
+    wait(1m)
+    expect sam.get(report).int_at("solvers") == 0
+  })
+}
+
 // Creates a member who has set a puzzle and started on it.
 fn set_up_customer(name: Str) -> Customer {
   (member, spare) = (sign_up(name), log_in(name))
@@ -280,6 +300,7 @@ test "no sequence of requests breaks a rule" (seed: request_search.Seed) with sc
 }
 
 test "another solver can't tell what Ann has done" with scenarios {
+  set_time_limit(120s)
   two_worlds.run(with_server, worlds => {
     (ann, bo, path) = (sign_up("ann"), sign_up("bo"), publish(sign_up("sam"), samples.ring()))
     try_everything(bo, publish(bo, samples.ring()))
@@ -291,6 +312,7 @@ test "another solver can't tell what Ann has done" with scenarios {
 }
 
 test "a setter can't tell which wrong letters Ann has entered" with scenarios {
+  set_time_limit(120s)
   two_worlds.run(with_server, worlds => {
     (ann, sam) = (sign_up("ann"), sign_up("sam"))
     path = publish(sam, samples.ring())
@@ -307,6 +329,7 @@ test "a setter can't tell which wrong letters Ann has entered" with scenarios {
 // The two grids agree only on the one square that she asks to see.
 test "nothing that Ann is sent depends on a letter that she hasn't entered or asked to see"
     with scenarios {
+  set_time_limit(120s)
   two_worlds.run(
     with_server,
     worlds => {

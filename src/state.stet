@@ -72,6 +72,18 @@ pub State is saved_state.Stored {
       all_steps(before, after, tx, (earlier, later) => later.keeps_reveals_of(earlier))
     tx.guard_rule("a revealed square stays revealed", stays_revealed)
 
+    stays_told =
+      all_steps(before, after, tx, (earlier, later) => later.keeps_told_wrong_of(earlier))
+    tx.guard_rule("being told that an entry is wrong is permanent", stays_told)
+
+    // Starting again would wipe out the help that she has had.
+    none_deleted = attempts.all_changes(before.attempts, (_, _, saved) => saved is not none)
+    tx.guard_rule("an attempt is kept until its solver leaves", none_deleted or has_left(tx))
+
+    // A report counts everyone who has an attempt.
+    has_news = all_steps(before, after, tx, (earlier, later) => later != earlier)
+    tx.guard_rule("an attempt starts with a letter or with help", has_news)
+
     // A request may break these two. They have messages, so it gets 409 and not 500.
     tx.guard_rule(
       "a setter's clues are within the quota",
@@ -86,6 +98,8 @@ pub State is saved_state.Stored {
     )
   }
 }
+
+fn has_left(tx: Tx) -> Bool { tx.members.get(tx.user_id) is none }
 
 // Tests each of the writer's attempts that a change saves, as it was and as it is. A new one starts
 // from an empty grid.

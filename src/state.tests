@@ -1,5 +1,6 @@
 // These tests break each rule in `State.rules` on purpose. The routes never do, so nothing else
 // would notice if a rule were weakened or removed.
+import server/members
 import ./samples
 
 // Returns whether the rules let `user_id` make this edit, once Sam has published the puzzle "p" and
@@ -34,7 +35,7 @@ fn save(edit state: State, solver: Str, attempt: Attempt) {
 }
 
 test "a solver can change only her own attempts" {
-  fresh = Attempt(samples.ring_puzzle())
+  fresh = samples.attempt_of(samples.ring_puzzle(), ["C"])
   expect is_allowed("bo", state => save(edit state, "bo", fresh))
   expect not is_allowed("cy", state => save(edit state, "bo", fresh))
   expect not is_allowed("cy", state => state.attempts.put(("cy", "p"), Private("bo", fresh)))
@@ -54,6 +55,7 @@ fn anns_attempt() -> Attempt {
   var attempt = Attempt(puzzle)
   attempt.take_next_hint(puzzle.entries[0])
   attempt.reveal_square(puzzle, 0)
+  attempt.tell_wrong(puzzle.entries[3])
   attempt
 }
 
@@ -66,13 +68,35 @@ test "hints come one level at a time" {
   expect not is_allowed(solver, state => save(edit state, solver, attempt))
 }
 
-test "neither a hint nor a revealed square can be given back" {
-  (puzzle, keeps_hint, keeps_square) = (samples.ring_puzzle(), each(true, false), each(true, false))
+test "no kind of help can be given back" {
+  (keeps_hint, keeps_square, keeps_told) = (each(true, false), each(true, false), each(true, false))
+  puzzle = samples.ring_puzzle()
   var attempt = Attempt(puzzle)
   if keeps_hint { attempt.take_next_hint(puzzle.entries[0]) }
   if keeps_square { attempt.reveal_square(puzzle, 0) } else { attempt.write(0, 'C') }
+  attempt.tell_wrong(puzzle.entries[if keeps_told { 3 } else { 2 }])
   expect is_allowed("ann", state => save(edit state, "ann", attempt))
-    == (keeps_hint and keeps_square)
+    == (keeps_hint and keeps_square and keeps_told)
+}
+
+test "an attempt is kept until its solver leaves" {
+  var joining = saved_state.fake_tx("", Moment.epoch()), before = State {}
+  ann = members.add_account(edit joining, "ann", members.no_password(), database).id
+  before.puzzles.insert("p", samples.ring_puzzle())
+  save(edit before, ann, anns_attempt())
+
+  is_member = each(true, false)
+  var after = copy before, tx = saved_state.fake_tx(ann, Moment.epoch())
+  if is_member { swap(edit tx.members, edit joining.members) }
+  after.attempts.remove((ann, "p"))
+  saved_state.run_rules(before, after, edit tx)
+  expect (tx.broken_rule is not none) == is_member
+}
+
+test "an attempt starts with a letter or with help" {
+  row = each("...", ".A.")
+  attempt = samples.attempt_of(samples.ring_puzzle(), [row])
+  expect is_allowed("bo", state => save(edit state, "bo", attempt)) == (row == ".A.")
 }
 
 test "a setter has at most 200,000 clues" {
@@ -91,7 +115,7 @@ test "a solver has at most 10,000 attempts" {
   for i in 0..count { before.puzzles.insert("{i}", puzzle) }
   allowed = is_allowed_from(before, "bo", state => {
     for i in 0..count {
-      state.attempts.put(("bo", "{i}"), Private("bo", Attempt(puzzle)))
+      state.attempts.put(("bo", "{i}"), Private("bo", samples.attempt_of(puzzle, ["C"])))
     }
   })
 

@@ -27,6 +27,7 @@ fn start() -> exec.Child {
 // is made of near misses of the answer, which are the slowest to check.
 fn largest_puzzle() -> Puzzle {
   var rows = List<Row>()
+
   // allow(slow-guard): a row has only 25 letters to check.
   for row in 0..max_side - 1 { rows.push("AB#".repeat(max_side)[row..row + max_side]) }
   rows.push("AB#".repeat(8) + "#")
