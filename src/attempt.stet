@@ -86,11 +86,7 @@ spec fn Attempt.differs_only_at(self, earlier: Attempt, square: Square) -> Bool 
 pub fn Attempt.is_revealed(self, square: Square) -> Bool { @marks[square] is :revealed(_) }
 
 pub fn Attempt.keeps_reveals_of(self, earlier: Attempt) -> Bool {
-  for square, mark in earlier.marks {
-    if mark is :revealed(_) and @marks.get(square) != mark { return false }
-  }
-
-  true
+  every square, mark in earlier.marks { mark is not :revealed(_) or @marks.get(square) == mark }
 }
 
 // Returns how many of the entry's hints she has taken.
@@ -112,6 +108,8 @@ pub fn Attempt.take_next_hint(edit self, entry: Entry) {
   claim every label: Label {
     @hint_level(label) == (old self).hint_level(label) + if label == entry.label { 1 } else { 0 }
   }
+
+  claim @is_within_one_hint_of(old self)
 
   @hint_levels[entry.label] = @hint_level(entry.label) + 1
 }

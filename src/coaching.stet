@@ -93,7 +93,8 @@ pub fn reveal_square(
   change_attempt(caller, request, id, (puzzle, attempt) => {
     found = puzzle.entry(entry)
     if not (1 <= position <= found.squares.size) { fail error.not_found() }
-    attempt.reveal_square(puzzle, found.squares[position - 1])
+    square = found.squares[position - 1]
+    if not attempt.is_revealed(square) { attempt.reveal_square(puzzle, square) }
     http.json_of(200, views.of_puzzle(puzzle, attempt))
   })
 }

@@ -74,7 +74,13 @@ fn fill_in(
     length = found.squares.size
     error.check(sent.letters.size == length, "the entry has {length} squares", code: "wrong_length")
     capitals = sent.letters.upper_ascii()
-    for at, square in found.squares { attempt.write(square, Letter.of(capitals[at])) }
+    spec earlier = attempt
+    for at, square in found.squares {
+      invariant attempt.keeps_reveals_of(earlier)
+
+      attempt.write(square, Letter.of(capitals[at]))
+    }
+
     http.json_of(200, views.of_puzzle(puzzle, attempt))
   })
 }

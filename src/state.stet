@@ -43,6 +43,8 @@ pub fn State.puzzle(self, id: Str) -> Frozen<Puzzle> { error.found(@puzzles.get(
 // The library calls this as the member who was removed. Their puzzles stay, since others may be
 // partway through them.
 pub fn State.remove_member(edit self, edit tx: Tx, _member_id: Str) {
+  require has_left(tx)
+
   State { puzzles: _, attempts: _ } = self  // A new table won't compile until it's listed here.
   _ = @attempts.remove_range(:under(tx.user_id))
 }
@@ -51,38 +53,47 @@ pub State is saved_state.Stored {
   keeps_members = true
 
   // This runs after every change, whichever route made it. If a rule is broken, nothing is saved.
+  // Those that use `keeps_rule` are also proved for every route.
   fn rules(before: State, after: State, edit tx: Tx) {
     State { puzzles, attempts } = after  // A new table won't compile until it's listed here.
 
     puzzles_are_fixed = puzzles.all_old_rows(before.puzzles, _ => false)
-    tx.guard_rule("a published puzzle never changes", puzzles_are_fixed)
+    kept_puzzles_are_fixed = tx.keeps_rule("a published puzzle never changes", puzzles_are_fixed)
+    proved require kept_puzzles_are_fixed
 
     true_setter = puzzles.all_new_values(before.puzzles, row => row.setter, id => id == tx.user_id)
     tx.guard_rule("a puzzle belongs to the member who submitted it", true_setter)
 
     only_own = attempts.all_changes(before.attempts, ((solver, _), _, _) => solver == tx.user_id)
       and attempts.all_new_values(before.attempts, row => row.owner, id => id == tx.user_id)
-    tx.guard_rule("a solver can change only her own attempts", only_own)
+    kept_only_own = tx.keeps_rule("a solver can change only her own attempts", only_own)
+    proved require kept_only_own
 
     one_hint =
       all_steps(before, after, tx, (earlier, later) => later.is_within_one_hint_of(earlier))
-    tx.guard_rule("hints come one level at a time", one_hint)
+    kept_one_hint = tx.keeps_rule("hints come one level at a time", one_hint)
+    proved require kept_one_hint
 
     stays_revealed =
       all_steps(before, after, tx, (earlier, later) => later.keeps_reveals_of(earlier))
-    tx.guard_rule("a revealed square stays revealed", stays_revealed)
+    kept_stays_revealed = tx.keeps_rule("a revealed square stays revealed", stays_revealed)
+    proved require kept_stays_revealed
 
     stays_told =
       all_steps(before, after, tx, (earlier, later) => later.keeps_told_wrong_of(earlier))
-    tx.guard_rule("being told that an entry is wrong is permanent", stays_told)
+    kept_stays_told = tx.keeps_rule("being told that an entry is wrong is permanent", stays_told)
+    proved require kept_stays_told
 
     // Starting again would wipe out the help that she has had.
     none_deleted = attempts.all_changes(before.attempts, (_, _, saved) => saved is not none)
-    tx.guard_rule("an attempt is kept until its solver leaves", none_deleted or has_left(tx))
+    kept_6 =
+      tx.keeps_rule("an attempt is kept until its solver leaves", none_deleted or has_left(tx))
+    proved require kept_6
 
     // A report counts everyone who has an attempt.
     has_news = all_steps(before, after, tx, (earlier, later) => later != earlier)
-    tx.guard_rule("an attempt starts with a letter or with help", has_news)
+    kept_has_news = tx.keeps_rule("an attempt starts with a letter or with help", has_news)
+    proved require kept_has_news
 
     // A request may break these two. They have messages, so it gets 409 and not 500.
     tx.guard_rule(
