@@ -25,10 +25,44 @@ pub fn prospect_of(entry: Entry, attempt: Attempt, record: Record) -> Prospect {
 // Letters in place help most. Her success rate starts at a half, so that one lucky or hard clue
 // doesn't settle it. Each further entry that's opened adds less, or long blank entries would win.
 pub fn Prospect.score(self) -> Int {
+  // Her record and the openings are worth less than 300 and 200, so together they never outweigh
+  // the letters of a whole entry.
+  claim if @filled_crossings <= @length { 0 <= result < 1000 }
+  claim if @filled_crossings == @length { result >= 500 }
+  claim if @filled_crossings == 0 { result < 500 }
+  claim if @filled_crossings == 0 and @opens == 0 { result < 300 }
+
   for_letters = 500 * @filled_crossings / @length
   for_record = 300 * (@tally.solved_unaided + 1) / (@tally.tried + 2)
   for_openings = 200 * @opens / (@opens + 2)
   for_letters + for_record + for_openings
+}
+
+// Another letter, another opening or a better record never counts against an entry.
+pub proof fn more_never_scores_less(lesser: Prospect, greater: Prospect) {
+  require lesser.length == greater.length and lesser.tally.tried == greater.tally.tried
+  require lesser.filled_crossings <= greater.filled_crossings and lesser.opens <= greater.opens
+  require lesser.tally.solved_unaided <= greater.tally.solved_unaided
+  claim lesser.score() <= greater.score()
+
+  (length, tried) = (lesser.length, lesser.tally.tried + 2)
+  (fewer, more) = (lesser.tally.solved_unaided + 1, greater.tally.solved_unaided + 1)
+  rounding_keeps_order(
+    500 * lesser.filled_crossings,
+    length,
+    500 * greater.filled_crossings,
+    length,
+  )
+  rounding_keeps_order(300 * fewer, tried, 300 * more, tried)
+  rounding_keeps_order(200 * lesser.opens, lesser.opens + 2, 200 * greater.opens, greater.opens + 2)
+}
+
+proof fn rounding_keeps_order(a: Int, b: Int, c: Int, d: Int) {
+  require a >= 0 and b > 0 and c >= 0 and d > 0 and a * d <= c * b
+  claim a / b <= c / d
+
+  prove a / b * b * d <= c * b
+  prove a / b * d <= c
 }
 
 // Returns the unfinished entry with the best score, or the first of those that tie.

@@ -6,6 +6,29 @@ fn suggested(puzzle: Puzzle, rows: [Str], record: Record = Record()) -> Text {
   "{chosen.label}"
 }
 
+fn scored(filled_crossings: Size, length: Size, opens: Size, unaided: Size, tried: Size) -> Int {
+  Prospect {
+    length,
+    filled_crossings,
+    opens,
+    tally: Tally { tried, solved_unaided: unaided },
+  }.score()
+}
+
+// Up to 500 for letters, 200 for openings and 300 for her record, each by itself and then together.
+test scored {
+  0, 5, 0, 0, 998   => 0
+  2, 5, 0, 0, 998   => 200
+  5, 5, 0, 0, 998   => 500
+  0, 5, 2, 0, 998   => 100
+  0, 25, 23, 0, 998 => 184
+  0, 5, 0, 0, 0     => 150
+  0, 5, 0, 0, 1     => 100
+  0, 5, 0, 1, 1     => 200
+  0, 5, 0, 998, 998 => 299
+  2, 5, 3, 2, 2     => 545
+}
+
 test "a tie goes to the first entry" { expect suggested(ring_puzzle(), []) == "1-across" }
 
 test "filled crossings count for an entry" {

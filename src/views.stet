@@ -23,6 +23,14 @@ pub data EntryView {
 pub EntryView is Json { clue_type as "type" }
 
 pub fn of_entry(puzzle: Puzzle, attempt: Attempt, entry: Entry) -> EntryView {
+  claim 1 <= result.column <= puzzle.width
+  claim (result.row - 1) * puzzle.width + result.column - 1 == entry.squares[0]
+
+  // She sees her own marks, and just the hints that she has taken.
+  claim result.letters.size == entry.squares.size
+  claim every at, square in entry.squares { shows(result.letters[at], attempt.marks[square]) }
+  claim result.hints == entry.hints.up_to(attempt.hint_level(entry.label))
+
   var revealed = List<Int>()
   for at, square in entry.squares {
     if attempt.is_revealed(square) { revealed.push(at + 1) }
@@ -54,6 +62,10 @@ pub data PuzzleView is Json {
 }
 
 pub fn of_puzzle(puzzle: Puzzle, attempt: Attempt) -> PuzzleView {
+  claim is_drawing_of(result.grid, puzzle, attempt)
+  claim result.solved == attempt.has_solved_all(puzzle)
+  claim (result.solved_unaided is not none) == result.solved
+
   solved = attempt.has_solved_all(puzzle)
   PuzzleView {
     title: puzzle.title,
@@ -68,13 +80,70 @@ fn unaided_entries(puzzle: Puzzle, attempt: Attempt) -> List<Label> {
   puzzle.entries.filter(entry => attempt.solved_unaided(puzzle, entry)).map(entry => entry.label)
 }
 
+// The rows have the puzzle's shape, with her mark in each square of an entry and blocks elsewhere.
+spec fn is_drawing_of(rows: [Text], puzzle: Puzzle, attempt: Attempt) -> Bool {
+  rows.size == puzzle.height and every at, row in rows {
+    row.size == puzzle.width and every column in 0..puzzle.width {
+      is_drawn_as(row[column], at * puzzle.width + column, puzzle.entries, attempt)
+    }
+  }
+}
+
+spec fn is_drawn_as(drawn: u8, square: Int, entries: [Entry], attempt: Attempt) -> Bool {
+  if any entry in entries {
+    any own in entry.squares { own == square }
+  } {
+    attempt.marks.get(square) is some(mark) and shows(drawn, mark)
+  } else {
+    drawn == '#'
+  }
+}
+
+spec fn shows(drawn: u8, mark: Mark) -> Bool {
+  match mark {
+    :empty => drawn == '.'
+    :entered(letter) | :revealed(letter) => drawn == letter
+  }
+}
+
 fn drawn_grid(puzzle: Puzzle, attempt: Attempt) -> List<Text> {
-  var symbols = List.filled(puzzle.width * puzzle.height, block)
-  for entry in puzzle.entries {
-    for square in entry.squares { symbols[square] = symbol(attempt.marks[square]) }
+  claim is_drawing_of(result, puzzle, attempt)
+
+  (symbols, width) = (drawn_squares(puzzle, attempt), puzzle.width)
+  List.filled_by(puzzle.height, row => ascii_text(symbols[row * width..row * width + width]))
+}
+
+fn ascii_text(symbols: [u8]) -> Text {
+  claim if every byte in symbols { byte < 128 } { result == symbols }
+
+  symbols.utf8_lossy()
+}
+
+fn drawn_squares(puzzle: Puzzle, attempt: Attempt) -> List<u8> {
+  claim every square, drawn in result {
+    drawn < 128 and is_drawn_as(drawn, square, puzzle.entries, attempt)
   }
 
-  symbols.chunks(puzzle.width).map(row => row.utf8_lossy())
+  var symbols = List.filled(puzzle.width * puzzle.height, block)
+  for done, entry in puzzle.entries {
+    invariant every square, drawn in symbols {
+      is_drawn_as(drawn, square, puzzle.entries[..done], attempt)
+    }
+
+    for at, square in entry.squares {
+      invariant every other, drawn in symbols {
+        if any own in entry.squares[..at] { own == other } {
+          attempt.marks.get(other) is some(mark) and shows(drawn, mark)
+        } else {
+          is_drawn_as(drawn, other, puzzle.entries[..done], attempt)
+        }
+      }
+
+      symbols[square] = symbol(attempt.marks[square])
+    }
+  }
+
+  symbols
 }
 
 fn symbol(mark: Mark) -> u8 {
