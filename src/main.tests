@@ -7,6 +7,7 @@ import server/request_search
 import server/scenarios { TestClient, anonymous, day, power_loss, start, wait }
 import server/two_worlds
 import ./model { Model, Step }
+import ./paper { Paper, Shape }
 import ./samples
 import ./scenes { fill_in, log_in, publish, ring_answers, show_square, sign_up, take_hint }
 
@@ -350,24 +351,32 @@ test "nothing that Ann is sent depends on a letter that she hasn't entered or as
   )
 }
 
-test "any ride agrees with a pencil-and-paper model" (steps: List<Step>) with scenarios {
+const full_grid: List<Text> = ["CAB", "ORE", "WET"]
+const wide_grid: List<Text> = ["CRAFT#", "O#XEON", "WOE#WE"]
+const tall_grid: List<Text> = ["#SO", "APT", "TA#", "ORB", "M#E"]
+
+test "any ride agrees with a pencil-and-paper model" (shape: Shape, steps: List<Step>)
+    with scenarios {
   set_time_limit(120s)
-  ride(steps)
+  drawn = Paper(shape.rows())
+  ride([if drawn.words.is_empty() { Paper(wide_grid) } else { drawn }, Paper(full_grid)], steps)
 }
 
 test "long rides agree with the model too" with scenarios {
   set_time_limit(120s)
-  var rng = random.new(each(0..20))
-  ride(List.filled_by(60, _ => model.draw_step(edit rng)))
+  (seed, grids) = (each(0..21), [full_grid, wide_grid, tall_grid])
+  var rng = random.new(seed)
+  steps = List.filled_by(80, _ => model.draw_step(edit rng))
+  ride([Paper(grids[seed % 3]), Paper(grids[(seed + 1) % 3])], steps)
 }
 
-fn ride(steps: [Step]) {
+// After the steps, Ann finishes today's puzzle.
+fn ride(papers: [Paper; 2], steps: [Step]) {
   with_server(() => {
-    (ann, path) = (sign_up("ann"), publish(sign_up("sam"), samples.clued(model.rows)))
-    var paper = Model {}
-    for step in steps {
-      paper.play(step, ann, path)
-      paper.compare(ann, path)
+    var expected = Model(papers)
+    for step in steps { expected.play(step) }
+    for word in 0..papers[0].words.size {
+      expected.play(Step { member: :ann, day: :today, word: u8(word), action: :write([:right; 6]) })
     }
   })
 }

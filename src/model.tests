@@ -1,143 +1,206 @@
-// A plain model of one solver on one grid, written from the rules. It calls none of the server's
-// code, and only compares itself with the replies.
-import json
+// A plain model of three members and two puzzles, written from the rules. It calls none of the
+// server's code, and expects each reply word for word.
+import arrays
+import json { Json }
 import random { Rng }
-import server/scenarios { Reply, TestClient }
-import ./grid { Rows }
-import ./scenes { fill_in, show_square, take_hint }
+import server/scenarios { TestClient }
+import ./paper { Paper, Word, clue_types }
+import ./scenes { fill_in, show_square, sign_up, take_hint }
+import ./sheet { Sheet }
 
-pub const rows: Rows = ["CAB", "ORE", "WET"]
-const answers = "CABOREWET"
-
-pub table Word | label: Str | squares: [Int; 3] {
-  cab          | "1-across" | [0, 1, 2]
-  cow          | "1-down"   | [0, 3, 6]
-  are          | "2-down"   | [1, 4, 7]
-  bet          | "3-down"   | [2, 5, 8]
-  ore          | "4-across" | [3, 4, 5]
-  wet          | "5-across" | [6, 7, 8]
-}
+// Sam sets both puzzles.
+pub type Member = ann | bo | sam
+pub type Day = today | yesterday
 
 pub type Stroke = right | wrong | blank
-pub type OneToThree = Int where 1 <= it <= 3
+pub type Ordinal = Int where 1 <= it <= 6
 
-pub type Step =
-  | write(Word, [Stroke; 3])
-  | hint(Word, OneToThree)
-  | show(Word, OneToThree)
-  | nudge
-  | ask_why
+pub type Action = write([Stroke; 6]) | hint(Ordinal) | show(Ordinal) | nudge | ask_why
+
+// `word` wraps round to fit the puzzle.
+pub data Step { member: Member, day: Day, word: u8, action: Action }
 
 // Mostly writing, and mostly right, so that entries get solved before help has touched them all.
 pub fn draw_step(edit rng: Rng) -> Step {
-  word = Word.all[rng.below(6)]
-  strokes = [Stroke.right, :right, :right, :wrong, :blank, :blank]
-  match rng.below(12) {
-    0 => :hint(word, rng.below(3) + 1)
-    1 => :show(word, rng.below(3) + 1)
-    2 => :nudge
-    3 => :ask_why
-    else => :write(word, [strokes[rng.below(6)], strokes[rng.below(6)], strokes[rng.below(6)]])
+  strokes = [Stroke.right, :right, :right, :right, :wrong, :blank]
+  action: Action = match rng.below(12) {
+    0 => :hint(rng.below(3) + 1)
+    1 => :show(rng.below(4) + 1)
+    2 | 3 => :nudge
+    4 | 5 => :ask_why
+    else => :write(arrays.map(strokes, _ => strokes[rng.below(6)]))
   }
+
+  member = [Member.ann, :ann, :ann, :ann, :ann, :ann, :bo, :sam][rng.below(8)]
+  day = [Day.today, :today, :today, :yesterday][rng.below(4)]
+  Step { member, day, word: u8(rng.below(256)), action }
 }
 
-pub data Model {
-  letters: [u8; 9] = ['.'; 9],
-  shown: [Bool; 9] = [false; 9],
-  hints: [Int; 6] = [0; 6],
-  blamed: [Bool; 6] = [false; 6],
+// `sheets` is by member and then by day.
+pub type Model { clients: List<TestClient>, paths: List<Text>, sheets: List<List<Sheet>> }
+
+// Signs up the members, and publishes a paper for each day.
+pub fn Model.new(papers: [Paper; 2]) -> Model {
+  clients = Member.all.map(member => sign_up(member.name))
+  paths = papers.map(paper => {
+    "/puzzles/{clients[Int(Member.sam)].post("/puzzles", paper.submission()).text_at("id")}"
+  })
+
+  Model { clients, paths, sheets: Member.all.map(_ => papers.map(paper => Sheet(paper))) }
 }
 
-pub fn Model.play(edit self, step: Step, solver: TestClient, path: Str) {
-  match step {
-    :write(word, strokes) => @write(word, strokes, solver, path)
-    :hint(word, level) => {
-      status = if level > 2 { 404 } else if level > @hints[Int(word)] + 1 { 409 } else { 200 }
-      expect take_hint(solver, path, word.label, level).status() == status
-      if status == 200 { @hints[Int(word)] = max(@hints[Int(word)], level) }
-    }
-    :show(word, position) => {
-      expect show_square(solver, path, word.label, position).status() == 200
-      square = word.squares[position - 1]
-      @letters[square] = answers[square]
-      @shown[square] = true
-    }
-    :nudge => {
-      fair = Word.all.filter(word => not @is_full(word) and @hints[Int(word)] < 2)
-      reply = solver.post("{path}/nudge", "")
-      if one_of(fair, reply, "suggestion") is some(word) { @hints[Int(word)] += 1 }
-    }
-    :ask_why => {
-      wrong = Word.all.filter(word => word.squares.any(square => @is_wrong(square)))
-      worst = wrong.filter(word => wrong.all(other => @blocks(other) <= @blocks(word)))
-      reply = solver.post("{path}/stuck", "")
-      if one_of(worst, reply, "wrong_entry") is some(word) {
-        expect reply.int_at("blocks") == @blocks(word)
-        @blamed[Int(word)] = true
-      }
-    }
+// Takes the step, and then reads all that it could have changed.
+pub fn Model.play(edit self, step: Step) {
+  (member, day) = (Int(step.member), Int(step.day))
+  (solver, path, other) = (@clients[member], @paths[day], copy @sheets[member][1 - day])
+  var sheet = copy @sheets[member][day]
+  word = copy sheet.paper.words[step.word % sheet.paper.words.size]
+  match step.action {
+    :write(strokes) => write(edit sheet, word, strokes, solver, path)
+    :hint(level) => hint(edit sheet, word, level, solver, path)
+    :show(position) => show(edit sheet, word, position, solver, path)
+    :nudge => nudge(edit sheet, other, solver, path)
+    :ask_why => ask_why(edit sheet, solver, path)
   }
+
+  if sheet.letters.any(letter => letter.is_letter()) or not sheet.hinted.is_empty() {
+    sheet.has_started = true
+  }
+
+  expect solver.get(path).body == sheet.view()
+  expect solver.get("{path}/next").body == advice(sheet, best(sheet.paper.words, sheet, other))
+  expect solver.get("/record").json_at("types") == record([sheet, other])
+
+  @sheets[member][day] = sheet
+  solvers = [Member.ann, :bo].map(each => copy @sheets[Int(each)][day])
+  expect @clients[Int(Member.sam)].get("{path}/report").body == report(solvers)
 }
 
-fn Model.write(edit self, word: Word, strokes: [Stroke; 3], solver: TestClient, path: Str) {
-  var written = @letters, sent = ""
+fn write(edit sheet: Sheet, word: Word, strokes: [Stroke; 6], solver: TestClient, path: Str) {
+  var written = copy sheet.letters, sent = ""
   for at, square in word.squares {
+    answer = sheet.paper.answers[square]
     written[square] = match strokes[at] {
-      :right => answers[square]
+      :right => answer
       :wrong => 'Z'
       :blank => '.'
     }
 
     sent.push(written[square])
-    if @shown[square] and strokes[at] is :blank { written[square] = answers[square] }
+    if sheet.shown.has(square) and strokes[at] is :blank { written[square] = answer }
   }
 
-  is_refused = word.squares.any(square => @shown[square] and written[square] == 'Z')
-  expect fill_in(solver, path, word.label, sent).status() == if is_refused { 409 } else { 200 }
-  if not is_refused { @letters = written }
-}
-
-pub fn Model.compare(self, solver: TestClient, path: Str) {
-  reply = solver.get(path)
-  expect reply.json_at("grid") == json.encode(@letters.chunks(3).map(row => row.utf8_lossy()))
-  expect reply.json_at("solved") == "{@letters.utf8_lossy() == answers}"
-  for at, count in @hints { expect reply.int_at("entries.{at}.hints.size") == count }
-
-  _ = one_of(Word.all.filter(word => not @is_full(word)), solver.get("{path}/next"), "suggestion")
-
-  record = solver.get("/record")
-  credited = if record.int_at("types.size") == 0 {
-    0
+  reply = fill_in(solver, path, word.label, sent)
+  if sheet.shown.any(square => written[square] == 'Z') {
+    expect reply.status() == 409
   } else {
-    record.int_at("types.0.solved_unaided")
+    sheet.letters = written
+    expect reply.status() == 200 and reply.body == sheet.view()
+  }
+}
+
+fn hint(edit sheet: Sheet, word: Word, level: Int, solver: TestClient, path: Str) {
+  (reply, next) = (take_hint(solver, path, word.label, level), sheet.hints(word) + 1)
+  status = if level > word.hints.size { 404 } else if level > next { 409 } else { 200 }
+  expect reply.status() == status
+  if status != 200 { return }
+  if level == next { sheet.hinted.push(word.label) }
+  expect reply.body == json.encode(sheet.word_view(word))
+}
+
+fn show(edit sheet: Sheet, word: Word, position: Int, solver: TestClient, path: Str) {
+  reply = show_square(solver, path, word.label, position)
+  expect reply.status() == if position <= word.squares.size { 200 } else { 404 }
+  square = word.squares.get(position - 1) else return
+  sheet.letters[square] = sheet.paper.answers[square]
+  sheet.shown.push(square)
+  expect reply.body == sheet.view()
+}
+
+fn nudge(edit sheet: Sheet, other: Sheet, solver: TestClient, path: Str) {
+  chosen = best(sheet.paper.words.filter(word => sheet.hints(word) < word.hints.size), sheet, other)
+  if chosen is some(word) { sheet.hinted.push(word.label) }
+  expect solver.post("{path}/nudge", "").body == advice(sheet, chosen)
+}
+
+fn ask_why(edit sheet: Sheet, solver: TestClient, path: Str) {
+  reply = solver.post("{path}/stuck", "")
+  wrong = sheet.paper.words.filter(word => word.squares.any(square => sheet.is_wrong(square)))
+  [worst, ..] = wrong.sorted_by(word => (-sheet.blocks(word), sheet.gaps(word))) else {
+    expect reply.body == `{"wrong_entry":null,"blocks":0}`
+    return
   }
 
-  expect credited == Word.all.count(word => @is_own_work(word))
+  sheet.blamed.push(worst.label)
+  view = json.encode(sheet.word_view(worst))
+  expect reply.body == "\{\"wrong_entry\":{view},\"blocks\":{sheet.blocks(worst)}}"
 }
 
-// Expects the reply's field to name one of these words, or to be null if there are none.
-fn one_of(words: [Word], reply: Reply, field: Str) -> Word? {
-  expect (reply.json_at(field) == "null") == words.is_empty()
-  if words.is_empty() { return none }
-  named = words.first_where(word => word.label == reply.text_at("{field}.entry"))
-  expect named is not none
-  named
+// `other` is her sheet for the puzzle that isn't in hand.
+fn best(words: [Word], sheet: Sheet, other: Sheet) -> Word? {
+  open = words.filter(word => not sheet.is_full(word))
+  open.sorted_by(word => -score(word, sheet, other)).first()
 }
 
-fn Model.is_full(self, word: Word) -> Bool { word.squares.all(square => @letters[square] != '.') }
+fn score(word: Word, sheet: Sheet, other: Sheet) -> Int {
+  earlier = tally([other], word.clue_type)
+  here = sheet.paper.words.filter(each => each.clue_type == word.clue_type and sheet.is_full(each))
+  tried = earlier.tried + here.size
+  unaided = earlier.solved_unaided + here.count(each => not sheet.was_helped(each))
 
-fn Model.is_wrong(self, square: Int) -> Bool { @letters[square] == 'Z' }
+  shown = sheet.suggestion(word)
+  500 * shown.filled_crossings / word.squares.size
+    + 300 * (unaided + 1) / (tried + 2)
+    + 200 * shown.opens / (shown.opens + 2)
+}
 
-fn Model.blocks(self, word: Word) -> Int {
-  Word.all.count(other => {
-    other != word
-      and word.squares.any(square => other.squares.has(square) and @is_wrong(square))
-      and not (@is_full(other) and not @is_full(word))
+fn advice(sheet: Sheet, chosen: Word?) -> Text {
+  "\{\"suggestion\":{json.encode(chosen.map(word => sheet.suggestion(word)))}}"
+}
+
+data Tally { clue_type: Text, tried: Int = 0, solved_unaided: Int = 0 }
+Tally is Json { clue_type as "type" }
+
+fn tally(sheets: [Sheet], clue_type: Str) -> Tally {
+  var total = Tally { clue_type }
+  for sheet in sheets {
+    words = sheet.paper.words.filter(word => word.clue_type == clue_type)
+    total.tried += words.count(word => sheet.is_full(word) or sheet.was_helped(word))
+    total.solved_unaided += words.count(word => sheet.is_own_work(word))
+  }
+
+  total
+}
+
+fn record(sheets: [Sheet]) -> Text {
+  json.encode(clue_types.map(clue_type => tally(sheets, clue_type)).filter(line => line.tried > 0))
+}
+
+data ReportLine {
+  entry: Text,
+  clue: Text,
+  clue_type: Text,
+  solved_unaided: Int,
+  needed_help: Int,
+  took_hint: List<Int>,
+  had_reveal: Int,
+  told_wrong: Int,
+}
+
+ReportLine is Json { clue_type as "type" }
+data Report is Json { solvers: Int, clues: List<ReportLine> }
+
+fn report(sheets: [Sheet]) -> Text {
+  clues = sheets[0].paper.words.map(word => ReportLine {
+    entry: word.label,
+    clue: word.clue(),
+    clue_type: word.clue_type,
+    solved_unaided: sheets.count(sheet => sheet.is_own_work(word)),
+    needed_help: sheets.count(sheet => sheet.was_helped(word)),
+    took_hint: List.filled_by(word.hints.size, at => sheets.count(sheet => sheet.hints(word) > at)),
+    had_reveal: sheets.count(sheet => sheet.has_shown(word)),
+    told_wrong: sheets.count(sheet => sheet.blamed.has(word.label)),
   })
-}
 
-fn Model.is_own_work(self, word: Word) -> Bool {
-  word.squares.all(square => @letters[square] == answers[square] and not @shown[square])
-    and @hints[Int(word)] == 0
-    and not @blamed[Int(word)]
+  json.encode(Report { solvers: sheets.count(sheet => sheet.has_started), clues })
 }
