@@ -44,6 +44,8 @@ pub fn Viewer.save(self, edit state: State, puzzle_id: Str, take attempt: Attemp
 
 // `except` is the id of a puzzle to leave out.
 pub fn Viewer.record(self, state: State, except: Str? = none) -> Record {
+  claim before State.puzzle(_, opened) { except != opened }
+
   var record = Record()
   for (_, puzzle_id) in state.attempts.all().under(@reader.owner).keys() {
     if except == puzzle_id[..] { continue }

@@ -10,6 +10,7 @@ import ./blockers
 import ./grid { Label }
 import ./puzzle { ClueType, Entry, Puzzle }
 import ./record { Record }
+import ./solution { Solution }
 import ./solving { change_attempt }
 import ./state { database }
 import ./suggestions
@@ -39,6 +40,10 @@ fn advice(puzzle: Puzzle, attempt: Attempt, record: Record, chosen: Entry?) -> A
 }
 
 fn suggest(caller: SignedIn<Text>, request: Request, id: Str) -> Advice {
+  // Only other puzzles are checked, so the choice can't let on whether her letters here are right.
+  claim never uses Solution.confirms except [access.Viewer.record]
+  claim before access.Viewer.record(_, _, left_out) { left_out == id }
+
   database.read(request, state => {
     viewer = access.viewer_for(caller)
     (puzzle, attempt) = (state.puzzle(id), viewer.attempt(state, id))
@@ -50,6 +55,10 @@ fn suggest(caller: SignedIn<Text>, request: Request, id: Str) -> Advice {
 
 // Suggests a clue that has a hint left, and gives her the gentlest one.
 fn nudge(caller: SignedIn<Text>, request: Request, id: Str) -> Response {
+  // Only other puzzles are checked, so the choice can't let on whether her letters here are right.
+  claim never uses Solution.confirms except [access.Viewer.record]
+  claim before access.Viewer.record(_, _, left_out) { left_out == id }
+
   // This may read years of puzzles, so it's kept out of the change, which other writers wait for.
   elsewhere = database.read(request, state => access.viewer_for(caller).record(state, except: id))
   change_attempt(caller, request, id, (puzzle, attempt) => {

@@ -206,6 +206,32 @@ test "her record shapes the suggestion, from this puzzle and from earlier ones" 
   })
 }
 
+test "a nudge takes her letters on trust, but checks those in other puzzles" with scenarios {
+  letters = each("OX", "XO")
+  with_server(() => {
+    var sent = samples.clued(["OX#GO#UP#IN"])
+    for at in [0, 2] { sent.clues[at].clue_type = :anagram }
+    (sam, ann) = (sign_up("sam"), sign_up("ann"))
+    (monday, tuesday) = (publish(sam, sent), publish(sam, sent))
+    _ = fill_in(ann, monday, "1-across", letters)
+    _ = fill_in(ann, monday, "2-across", "GO")
+    expect ann.post("{monday}/nudge", "").text_at("suggestion.entry") == "3-across"
+
+    // With a hint for each type, only her anagram on Monday can tell them apart.
+    _ = take_hint(ann, monday, "4-across", 1)
+    expect ann.post("{tuesday}/nudge", "").text_at("suggestion.entry")
+      == if letters == "OX" { "1-across" } else { "2-across" }
+  })
+}
+
+test "nudges that are sent at once each give the next hint" with scenarios {
+  with_ring((ann, path) => {
+    replies = simulate(only: [], () => tasks.map_index(3, _ => ann.post("{path}/nudge", "")))
+    expect replies.map(reply => reply.json_at("suggestion.hints")).sorted()
+      == [`["Gentle 1-across","Strong 1-across"]`, `["Gentle 1-across"]`, `["Gentle 1-down"]`]
+  })
+}
+
 test "each nudge gives one more hint on an unfinished entry, until they run out" with scenarios {
   with_ring((ann, path) => {
     _ = fill_in(ann, path, "1-across", "CAT")
