@@ -68,6 +68,19 @@ pub fn Attempt.write(edit self, square: Square, letter: Letter?) {
   }
 }
 
+// Writes a capital in each square, or erases it for any other byte.
+pub fn Attempt.write_all(edit self, squares: [Square], capitals: [u8]) {
+  require squares.size == capitals.size
+  claim identical(self, Attempt { ..old self, marks: @marks })
+  claim @keeps_reveals_of(old self)
+
+  for at, square in squares {
+    invariant @keeps_reveals_of(old self)
+
+    @write(square, Letter.of(capitals[at]))
+  }
+}
+
 pub fn Attempt.reveal_square(edit self, puzzle: Puzzle, square: Square) {
   require square < @marks.size
   claim @marks[square] is :revealed(letter) and puzzle.solution.has(square, letter)
@@ -77,7 +90,7 @@ pub fn Attempt.reveal_square(edit self, puzzle: Puzzle, square: Square) {
   @marks[square] = :revealed(letter)
 }
 
-spec fn Attempt.differs_only_at(self, earlier: Attempt, square: Square) -> Bool {
+pub spec fn Attempt.differs_only_at(self, earlier: Attempt, square: Square) -> Bool {
   identical(self, Attempt { ..earlier, marks: @marks })
     and @marks.size == earlier.marks.size
     and every other in 0..@marks.size { other == square or @marks[other] == earlier.marks[other] }

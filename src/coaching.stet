@@ -1,20 +1,14 @@
 // The routes for a solver who wants help.
-import error
-import format
 import json { Json }
 import server/http { Request, Response, SignedIn }
 import server/verbs { Verbs }
 import ./access
-import ./attempt { Attempt }
-import ./blockers
 import ./grid { Label }
-import ./puzzle { ClueType, Entry, Puzzle }
-import ./record { Record }
+import ./moves { Advice }
+import ./puzzle { ClueType }
 import ./solution { Solution }
 import ./solving { change_attempt }
 import ./state { database }
-import ./suggestions
-import ./views { EntryView }
 
 pub fn add_routes(edit router: http.Router<Text>) {
   router.read("GET /puzzles/:id/next", suggest)
@@ -25,20 +19,6 @@ pub fn add_routes(edit router: http.Router<Text>) {
   router.read("GET /record", show_record)
 }
 
-data Suggestion { entry: format.Flat<EntryView>, filled_crossings: Int, opens: Int }
-data Advice { suggestion: Suggestion? }
-Advice is Json { writes_null = true }
-
-fn advice(puzzle: Puzzle, attempt: Attempt, record: Record, chosen: Entry?) -> Advice {
-  proved require if chosen is some(suggested) { not attempt.has_finished(suggested) }
-
-  entry = chosen else return Advice { suggestion: none }
-  suggestions.Prospect { filled_crossings, opens, .. } =
-    suggestions.prospect_of(entry, attempt, record)
-  view = views.of_entry(puzzle, attempt, entry)
-  Advice { suggestion: Suggestion { entry: format.Flat(view), filled_crossings, opens } }
-}
-
 fn suggest(caller: SignedIn<Text>, request: Request, id: Str) -> Advice {
   // Only other puzzles are checked, so the choice can't let on whether her letters here are right.
   claim never uses Solution.confirms except [access.Viewer.record]
@@ -46,14 +26,10 @@ fn suggest(caller: SignedIn<Text>, request: Request, id: Str) -> Advice {
 
   database.read(request, state => {
     viewer = access.viewer_for(caller)
-    (puzzle, attempt) = (state.puzzle(id), viewer.attempt(state, id))
-    var record = viewer.record(state, except: id)
-    record.add_unchecked(puzzle, attempt)
-    advice(puzzle, attempt, record, suggestions.best(puzzle.entries, attempt, record))
+    moves.suggest(state.puzzle(id), viewer.attempt(state, id), viewer.record(state, except: id))
   })
 }
 
-// Suggests a clue that has a hint left, and gives her the gentlest one.
 fn nudge(caller: SignedIn<Text>, request: Request, id: Str) -> Response {
   // Only other puzzles are checked, so the choice can't let on whether her letters here are right.
   claim never uses Solution.confirms except [access.Viewer.record]
@@ -62,16 +38,10 @@ fn nudge(caller: SignedIn<Text>, request: Request, id: Str) -> Response {
   // This may read years of puzzles, so it's kept out of the change, which other writers wait for.
   elsewhere = database.read(request, state => access.viewer_for(caller).record(state, except: id))
   change_attempt(caller, request, id, (puzzle, attempt) => {
-    var record = copy elsewhere
-    record.add_unchecked(puzzle, attempt)
-    with_hints = puzzle.entries.filter(entry => attempt.has_hint_left(entry))
-    chosen = suggestions.best(with_hints, attempt, record)
-    if chosen is some(entry) { attempt.take_next_hint(entry) }
-    http.json_of(200, advice(puzzle, attempt, record, chosen))
+    http.json_of(200, moves.nudge(puzzle, edit attempt, elsewhere))
   })
 }
 
-// She names the level, so that a request that's sent twice can't cost her a second hint.
 fn give_hint(
   caller: SignedIn<Text>,
   request: Request,
@@ -80,15 +50,7 @@ fn give_hint(
   level: Int,
 ) -> Response {
   change_attempt(caller, request, id, (puzzle, attempt) => {
-    found = puzzle.entry(entry)
-    if not (1 <= level <= found.hints.levels()) { fail error.not_found() }
-    next = attempt.hint_level(entry) + 1
-    if level > next {
-      fail error.conflict("hint {next} comes first", code: "hint_out_of_order")
-    }
-
-    if level == next { attempt.take_next_hint(found) }
-    http.json_of(200, views.of_entry(puzzle, attempt, found))
+    http.json_of(200, moves.take_hint(puzzle, edit attempt, puzzle.entry(entry), level))
   })
 }
 
@@ -100,28 +62,13 @@ pub fn reveal_square(
   position: Int,
 ) -> Response {
   change_attempt(caller, request, id, (puzzle, attempt) => {
-    found = puzzle.entry(entry)
-    if not (1 <= position <= found.squares.size) { fail error.not_found() }
-    square = found.squares[position - 1]
-    if not attempt.is_revealed(square) { attempt.reveal_square(puzzle, square) }
-    http.json_of(200, views.of_puzzle(puzzle, attempt))
+    http.json_of(200, moves.reveal_square(puzzle, edit attempt, puzzle.entry(entry), position))
   })
 }
 
-// It doesn't say which entries are blocked, since that would point to the wrong squares.
-data Explanation { wrong_entry: EntryView?, blocks: Int }
-Explanation is Json { writes_null = true }
-
 fn explain_stuck(caller: SignedIn<Text>, request: Request, id: Str) -> Response {
   change_attempt(caller, request, id, (puzzle, attempt) => {
-    found = blockers.worst(puzzle, attempt)
-      else return http.json_of(200, Explanation { wrong_entry: none, blocks: 0 })
-
-    attempt.tell_wrong(found)
-    http.json_of(200, Explanation {
-      wrong_entry: views.of_entry(puzzle, attempt, found),
-      blocks: blockers.blocked_by(puzzle, attempt, found),
-    })
+    http.json_of(200, moves.ask_why(puzzle, edit attempt))
   })
 }
 

@@ -6,7 +6,7 @@
 // - She skips a level of hint. `State.rules` refuses that, whichever route tries.
 // - A revealed square counts as unaided. `Attempt.solved_unaided` claims that it doesn't, and
 //   `State.rules` keeps the square revealed.
-// - A finished entry is suggested. `coaching.advice` can't be given one.
+// - A finished entry is suggested. `moves.advice` can't be given one.
 // - Someone else sees or changes her letters. access.stet and `State.rules` refuse that.
 // - She's told that a right entry is wrong. `blockers.worst` claims that she isn't.
 
@@ -24,6 +24,7 @@ import ./accounts
 import ./attempt { Attempt }
 import ./coaching
 import ./hints { Hints }
+import ./moves
 import ./setting
 import ./solution { Solution }
 import ./solving
@@ -44,7 +45,8 @@ claim never uses Hints.up_to except [Attempt.hints_taken]
 // time by the route that's for that.
 claim never uses Solution.confirms except [Attempt.is_wrong_at]
 claim never uses Solution.letter_at except [Attempt.reveal_square]
-claim never uses Attempt.reveal_square except [coaching.reveal_square]
+claim never uses Attempt.reveal_square except [moves.reveal_square]
+claim never uses moves.reveal_square except [coaching.reveal_square]
 
 fn add_routes(edit router: http.Router<Text>) {
   accounts.add_routes(edit router)

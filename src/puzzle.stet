@@ -50,5 +50,8 @@ pub data Puzzle {
 
 // Fails with 404 if there's no such entry.
 pub fn Puzzle.entry(self, label: Label) -> Entry {
+  claim succeeds == @entries.any(entry => entry.label == label)
+  claim if succeeds { result.label == label and @entries.has(result) }
+
   @entries.first_where(entry => entry.label == label) else fail error.not_found()
 }

@@ -4,8 +4,9 @@ import json { Json }
 import server/http { Request, Response, SignedIn }
 import server/verbs { Verbs }
 import ./access
-import ./attempt { Attempt, Letter }
+import ./attempt { Attempt }
 import ./grid { Label }
+import ./moves
 import ./puzzle { Puzzle }
 import ./state { database }
 import ./views { PuzzleView }
@@ -70,17 +71,6 @@ fn fill_in(
   sent: Filling,
 ) -> Response {
   change_attempt(caller, request, id, (puzzle, attempt) => {
-    found = puzzle.entry(entry)
-    length = found.squares.size
-    error.check(sent.letters.size == length, "the entry has {length} squares", code: "wrong_length")
-    capitals = sent.letters.upper_ascii()
-    spec earlier = attempt
-    for at, square in found.squares {
-      invariant attempt.keeps_reveals_of(earlier)
-
-      attempt.write(square, Letter.of(capitals[at]))
-    }
-
-    http.json_of(200, views.of_puzzle(puzzle, attempt))
+    http.json_of(200, moves.fill_in(puzzle, edit attempt, puzzle.entry(entry), sent.letters))
   })
 }

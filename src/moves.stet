@@ -1,0 +1,107 @@
+// What each of a solver's requests does to her attempt, and what she's told. The handlers only
+// load and save around these.
+import error
+import format
+import json { Json }
+import ./attempt { Attempt, Letter }
+import ./blockers
+import ./puzzle { Entry, Puzzle }
+import ./record { Record }
+import ./suggestions
+import ./views { EntryView, PuzzleView }
+
+// Anything but a letter erases its square.
+pub fn fill_in(puzzle: Puzzle, edit attempt: Attempt, entry: Entry, letters: Str) -> PuzzleView {
+  length = entry.squares.size
+  error.check(letters.size == length, "the entry has {length} squares", code: "wrong_length")
+  attempt.write_all(entry.squares, letters.upper_ascii().bytes)
+  views.of_puzzle(puzzle, attempt)
+}
+
+// She names the level, so that a request that's sent twice can't cost her a second hint.
+pub fn take_hint(puzzle: Puzzle, edit attempt: Attempt, entry: Entry, level: Int) -> EntryView {
+  spec taken = (old attempt).hint_level(entry.label)
+  claim succeeds == (1 <= level <= entry.hints.levels() and level <= taken + 1)
+  claim if succeeds { attempt.hint_level(entry.label) == max(taken, level) }
+  claim if succeeds { result.hints.size == max(taken, level) }
+
+  if not (1 <= level <= entry.hints.levels()) { fail error.not_found() }
+  next = attempt.hint_level(entry.label) + 1
+  if level > next {
+    fail error.conflict("hint {next} comes first", code: "hint_out_of_order")
+  }
+
+  if level == next { attempt.take_next_hint(entry) }
+  views.of_entry(puzzle, attempt, entry)
+}
+
+pub fn reveal_square(
+  puzzle: Puzzle,
+  edit attempt: Attempt,
+  entry: Entry,
+  position: Int,
+) -> PuzzleView {
+  // She gets the square that she named, and no other.
+  claim succeeds == (1 <= position <= entry.squares.size)
+  claim if succeeds { attempt.is_revealed(entry.squares[position - 1]) }
+  claim if succeeds {
+    attempt.differs_only_at(old attempt, entry.squares[position - 1])
+  }
+
+  if not (1 <= position <= entry.squares.size) { fail error.not_found() }
+  square = entry.squares[position - 1]
+  if not attempt.is_revealed(square) { attempt.reveal_square(puzzle, square) }
+  views.of_puzzle(puzzle, attempt)
+}
+
+// It doesn't say which entries are blocked, since that would point to the wrong squares.
+pub data Explanation { wrong_entry: EntryView?, blocks: Int }
+pub Explanation is Json { writes_null = true }
+
+pub fn ask_why(puzzle: Puzzle, edit attempt: Attempt) -> Explanation {
+  // She's shown the worst entry, and that counts as help with it.
+  claim result.wrong_entry?.entry == blockers.worst(puzzle, old attempt)?.label
+  claim if blockers.worst(puzzle, old attempt) is some(worst) { attempt.was_told_wrong(worst) }
+
+  found = blockers.worst(puzzle, attempt) else return Explanation { wrong_entry: none, blocks: 0 }
+  attempt.tell_wrong(found)
+  Explanation {
+    wrong_entry: views.of_entry(puzzle, attempt, found),
+    blocks: blockers.blocked_by(puzzle, attempt, found),
+  }
+}
+
+pub data Suggestion { entry: format.Flat<EntryView>, filled_crossings: Int, opens: Int }
+pub data Advice { suggestion: Suggestion? }
+pub Advice is Json { writes_null = true }
+
+// `record` is from her other puzzles.
+pub fn suggest(puzzle: Puzzle, attempt: Attempt, take record: Record) -> Advice {
+  claim (result.suggestion is none) == puzzle.entries.all(entry => attempt.has_finished(entry))
+
+  record.add_unchecked(puzzle, attempt)
+  advice(puzzle, attempt, record, suggestions.best(puzzle.entries, attempt, record))
+}
+
+// Suggests a clue that has a hint left, and gives her the gentlest one.
+pub fn nudge(puzzle: Puzzle, edit attempt: Attempt, take record: Record) -> Advice {
+  claim (result.suggestion is none) == every entry in puzzle.entries {
+    not (old attempt).has_hint_left(entry) or (old attempt).has_finished(entry)
+  }
+
+  record.add_unchecked(puzzle, attempt)
+  with_hints = puzzle.entries.filter(entry => attempt.has_hint_left(entry))
+  chosen = suggestions.best(with_hints, attempt, record)
+  if chosen is some(entry) { attempt.take_next_hint(entry) }
+  advice(puzzle, attempt, record, chosen)
+}
+
+fn advice(puzzle: Puzzle, attempt: Attempt, record: Record, chosen: Entry?) -> Advice {
+  proved require if chosen is some(suggested) { not attempt.has_finished(suggested) }
+
+  entry = chosen else return Advice { suggestion: none }
+  suggestions.Prospect { filled_crossings, opens, .. } =
+    suggestions.prospect_of(entry, attempt, record)
+  view = views.of_entry(puzzle, attempt, entry)
+  Advice { suggestion: Suggestion { entry: format.Flat(view), filled_crossings, opens } }
+}
