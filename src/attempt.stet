@@ -26,14 +26,35 @@ pub fn Attempt.is_filled(self, square: Square) -> Bool { @marks[square] is not :
 
 // A finished entry may still be wrong. Telling the two apart would check her answer unasked.
 pub fn Attempt.has_finished(self, entry: Entry) -> Bool {
+  claim result == not @has_gap(entry)
+
   entry.squares.all(square => @is_filled(square))
 }
 
+pub spec fn Attempt.is_gap(self, square: Square) -> Bool { @marks.get(square) is some(:empty) }
+
+// She entered a letter here, and it isn't the answer's.
+pub spec fn Attempt.is_slip(self, puzzle: Puzzle, square: Square) -> Bool {
+  @marks.get(square) is some(:entered(letter)) and not puzzle.solution.has(square, letter)
+}
+
+pub spec fn Attempt.has_slip(self, puzzle: Puzzle, entry: Entry) -> Bool {
+  any square in entry.squares { @is_slip(puzzle, square) }
+}
+
+pub spec fn Attempt.has_gap(self, entry: Entry) -> Bool {
+  any square in entry.squares { @is_gap(square) }
+}
+
 pub fn Attempt.is_wrong_at(self, puzzle: Puzzle, square: Square) -> Bool {
+  claim result == @is_slip(puzzle, square)
+
   @marks[square] is :entered(letter) and not puzzle.solution.confirms(square, letter)
 }
 
 pub fn Attempt.has_mistake(self, puzzle: Puzzle, entry: Entry) -> Bool {
+  claim result == @has_slip(puzzle, entry)
+
   entry.squares.any(square => @is_wrong_at(puzzle, square))
 }
 
@@ -42,6 +63,9 @@ pub fn Attempt.has_solved(self, puzzle: Puzzle, entry: Entry) -> Bool {
 }
 
 pub fn Attempt.has_solved_all(self, puzzle: Puzzle) -> Bool {
+  claim result
+    == every entry in puzzle.entries { not @has_gap(entry) and not @has_slip(puzzle, entry) }
+
   puzzle.entries.all(entry => @has_solved(puzzle, entry))
 }
 
@@ -149,14 +173,24 @@ pub fn Attempt.had_help(self, entry: Entry) -> Bool {
   @hint_level(entry.label) > 0 or @has_reveal(entry) or @was_told_wrong(entry)
 }
 
-pub fn Attempt.solved_unaided(self, puzzle: Puzzle, entry: Entry) -> Bool {
-  // She entered every letter herself, and it's the right one. So a revealed square rules out any
-  // entry that passes through it.
-  spec is_own_work = every square in entry.squares {
+// She has filled the entry, or had help with it.
+pub spec fn Attempt.has_tried(self, entry: Entry) -> Bool {
+  every square in entry.squares { @marks.get(square) is some(:entered(_)) }
+    or any square in entry.squares { @marks.get(square) is some(:revealed(_)) }
+    or @hint_level(entry.label) > 0
+    or @was_told_wrong(entry)
+}
+
+// She entered every letter herself, and it's the right one. So a revealed square rules out any
+// entry that passes through it.
+pub spec fn Attempt.is_own_work(self, puzzle: Puzzle, entry: Entry) -> Bool {
+  @hint_level(entry.label) == 0 and not @was_told_wrong(entry) and every square in entry.squares {
     @marks.get(square) is some(:entered(letter)) and puzzle.solution.has(square, letter)
   }
+}
 
-  claim result == (is_own_work and @hint_level(entry.label) == 0 and not @was_told_wrong(entry))
+pub fn Attempt.solved_unaided(self, puzzle: Puzzle, entry: Entry) -> Bool {
+  claim result == @is_own_work(puzzle, entry)
 
   @has_solved(puzzle, entry) and not @had_help(entry)
 }

@@ -5,11 +5,44 @@ import ./puzzle { Entry, Puzzle }
 // Counts the entries that cross this one at a wrong letter. An unfinished entry isn't blamed for a
 // letter that it got from a finished one, or she'd be sent to a clue that she has never tried.
 pub fn blocked_by(puzzle: Puzzle, attempt: Attempt, entry: Entry) -> Int {
+  claim result == blocks(puzzle, attempt, entry)
+
   is_finished = attempt.has_finished(entry)
   entry.crossings.count(crossing => {
     attempt.is_wrong_at(puzzle, crossing.square)
       and (is_finished or not attempt.has_finished(puzzle.entries[crossing.other]))
   })
+}
+
+pub spec fn blocks(puzzle: Puzzle, attempt: Attempt, entry: Entry) -> Int {
+  entry.crossings.count(crossing => {
+    attempt.is_slip(puzzle, crossing.square)
+      and (not attempt.has_gap(entry)
+        or puzzle.entries.get(crossing.other) is some(other) and attempt.has_gap(other))
+  })
+}
+
+// The entry at this position is wrong, and comes ahead of each other wrong one.
+pub spec fn is_worst(puzzle: Puzzle, attempt: Attempt, at: Int) -> Bool {
+  puzzle.entries.get(at) is some(entry)
+    and attempt.has_slip(puzzle, entry)
+    and every rival_at, rival in puzzle.entries {
+      lead = blocks(puzzle, attempt, entry) - blocks(puzzle, attempt, rival)
+      fewer_gaps = gaps(attempt, rival) - gaps(attempt, entry)
+      if attempt.has_slip(puzzle, rival) {
+        if lead != 0 { lead > 0 } else if fewer_gaps != 0 { fewer_gaps > 0 } else { at <= rival_at }
+      }
+    }
+}
+
+spec fn gaps(attempt: Attempt, entry: Entry) -> Int {
+  entry.squares.count(square => attempt.is_gap(square))
+}
+
+fn empty_squares(attempt: Attempt, entry: Entry) -> Int {
+  claim result == gaps(attempt, entry)
+
+  entry.squares.count(square => not attempt.is_filled(square))
 }
 
 // A tie goes to the entry with the fewest empty squares, which is the likeliest to be one that she
@@ -35,8 +68,12 @@ pub fn worst(puzzle: Puzzle, attempt: Attempt) -> Entry? {
     }
   }
 
+  claim (result is none) == every entry in puzzle.entries { not attempt.has_slip(puzzle, entry) }
+  claim if result is some(found) {
+    any at, entry in puzzle.entries { identical(entry, found) and is_worst(puzzle, attempt, at) }
+  }
+
   puzzle.entries.filter(entry => attempt.has_mistake(puzzle, entry)).min_by(entry => {
-    empty_squares = entry.squares.count(square => not attempt.is_filled(square))
-    (-blocked_by(puzzle, attempt, entry), empty_squares)
+    (-blocked_by(puzzle, attempt, entry), empty_squares(attempt, entry))
   })
 }

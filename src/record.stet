@@ -1,7 +1,7 @@
 // How a solver has done with each type of clue. It's worked out from her attempts whenever it's
 // needed, so a later hint or reveal can't leave it stale.
 import ./attempt { Attempt }
-import ./puzzle { ClueType, Puzzle }
+import ./puzzle { ClueType, Entry, Puzzle }
 import ./solution { Solution }
 
 pub data Tally { tried: Size = 0, solved_unaided: Size = 0 } where solved_unaided <= tried
@@ -14,11 +14,37 @@ pub fn Record.tally(self, clue_type: ClueType) -> Tally { @tallies.get(clue_type
 
 // She has tried an entry once she has finished it or had help with it.
 pub fn Record.add(edit self, puzzle: Puzzle, attempt: Attempt) {
-  for entry in puzzle.entries {
+  claim every clue_type: ClueType {
+    @adds_up(old self, clue_type, puzzle.entries, puzzle, attempt)
+  }
+
+  for done, entry in puzzle.entries {
+    invariant every clue_type: ClueType {
+      @adds_up(old self, clue_type, puzzle.entries[..done], puzzle, attempt)
+    }
+
     if attempt.has_finished(entry) or attempt.had_help(entry) {
       @count(entry.clue_type, attempt.solved_unaided(puzzle, entry))
     }
   }
+}
+
+spec fn Record.adds_up(
+  self,
+  earlier: Record,
+  clue_type: ClueType,
+  entries: [Entry],
+  puzzle: Puzzle,
+  attempt: Attempt,
+) -> Bool {
+  (was, now) = (earlier.tally(clue_type), @tally(clue_type))
+  now.tried
+      == was.tried
+        + entries.count(entry => entry.clue_type == clue_type and attempt.has_tried(entry))
+    and now.solved_unaided
+      == was.solved_unaided + entries.count(
+        entry => entry.clue_type == clue_type and attempt.is_own_work(puzzle, entry)
+      )
 }
 
 // Counts the entries that she has finished, taking her letters on trust. This is for the puzzle in

@@ -32,13 +32,33 @@ pub fn Report.new(puzzle: Puzzle) -> Report {
 }
 
 pub fn Report.add(edit self, puzzle: Puzzle, attempt: Attempt) {
+  claim @solvers == old @solvers + 1
+  claim @credits(old self, puzzle.entries.size, puzzle, attempt)
+
   @solvers += 1
   for at, entry in puzzle.entries {
+    invariant @credits(old self, at, puzzle, attempt)
+
     edit clue = @clues[at]
     if attempt.solved_unaided(puzzle, entry) { clue.solved_unaided += 1 }
     if attempt.had_help(entry) { clue.needed_help += 1 }
     for level in 0..attempt.hint_level(entry.label) { clue.took_hint[level] += 1 }
     if attempt.has_reveal(entry) { clue.had_reveal += 1 }
     if attempt.was_told_wrong(entry) { clue.told_wrong += 1 }
+  }
+}
+
+// Each of the first `count` clues gains an unaided solver if it's her own work, and no other does.
+spec fn Report.credits(
+  self,
+  earlier: Report,
+  count: Int,
+  puzzle: Puzzle,
+  attempt: Attempt,
+) -> Bool {
+  @clues.size == earlier.clues.size and every at, clue in @clues {
+    is_hers =
+      at < count and puzzle.entries.get(at) is some(entry) and attempt.is_own_work(puzzle, entry)
+    clue.solved_unaided == earlier.clues[at].solved_unaided + if is_hers { 1 } else { 0 }
   }
 }

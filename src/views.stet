@@ -65,6 +65,7 @@ pub fn of_puzzle(puzzle: Puzzle, attempt: Attempt) -> PuzzleView {
   claim is_drawing_of(result.grid, puzzle, attempt)
   claim result.solved == attempt.has_solved_all(puzzle)
   claim (result.solved_unaided is not none) == result.solved
+  claim if result.solved_unaided is some(labels) { labels == own_work(puzzle, attempt) }
 
   solved = attempt.has_solved_all(puzzle)
   PuzzleView {
@@ -76,7 +77,13 @@ pub fn of_puzzle(puzzle: Puzzle, attempt: Attempt) -> PuzzleView {
   }
 }
 
+pub spec fn own_work(puzzle: Puzzle, attempt: Attempt) -> [Label] {
+  puzzle.entries.filter(entry => attempt.is_own_work(puzzle, entry)).map(entry => entry.label)
+}
+
 fn unaided_entries(puzzle: Puzzle, attempt: Attempt) -> List<Label> {
+  claim result == own_work(puzzle, attempt)
+
   puzzle.entries.filter(entry => attempt.solved_unaided(puzzle, entry)).map(entry => entry.label)
 }
 
