@@ -62,9 +62,12 @@ pub fn Attempt.has_solved(self, puzzle: Puzzle, entry: Entry) -> Bool {
   @has_finished(entry) and not @has_mistake(puzzle, entry)
 }
 
+pub spec fn Attempt.is_all_right(self, puzzle: Puzzle) -> Bool {
+  every entry in puzzle.entries { not @has_gap(entry) and not @has_slip(puzzle, entry) }
+}
+
 pub fn Attempt.has_solved_all(self, puzzle: Puzzle) -> Bool {
-  claim result
-    == every entry in puzzle.entries { not @has_gap(entry) and not @has_slip(puzzle, entry) }
+  claim result == @is_all_right(puzzle)
 
   puzzle.entries.all(entry => @has_solved(puzzle, entry))
 }

@@ -30,7 +30,7 @@ fn suggest(caller: SignedIn<Text>, request: Request, id: Str) -> Advice {
   })
 }
 
-fn nudge(caller: SignedIn<Text>, request: Request, id: Str) -> Response {
+pub fn nudge(caller: SignedIn<Text>, request: Request, id: Str) -> Response {
   // Only other puzzles are checked, so the choice can't let on whether her letters here are right.
   claim never uses Solution.confirms except [access.Viewer.record]
   claim before access.Viewer.record(_, _, left_out) { left_out == id }
@@ -42,7 +42,7 @@ fn nudge(caller: SignedIn<Text>, request: Request, id: Str) -> Response {
   })
 }
 
-fn give_hint(
+pub fn give_hint(
   caller: SignedIn<Text>,
   request: Request,
   id: Str,

@@ -2,7 +2,7 @@
 //
 // What must never happen, and what stops it:
 // - A solver is shown a letter that she didn't enter or ask for. The claims below limit who reads a
-//   Solution, and views.stet draws the grid from her own marks.
+//   Solution, and secrecy.stet proves that her replies don't give it away.
 // - She skips a level of hint. `State.rules` refuses that, whichever route tries.
 // - A revealed square counts as unaided. `Attempt.solved_unaided` claims that it doesn't, and
 //   `State.rules` keeps the square revealed.
@@ -25,18 +25,21 @@ import ./attempt { Attempt }
 import ./coaching
 import ./hints { Hints }
 import ./moves
+import ./secrecy
 import ./setting
 import ./solution { Solution }
 import ./solving
 import ./state { database }
 
 // An attempt can only be read for its solver, or counted in a report for its puzzle's setter.
-// That takes this claim and those in access.stet.
+// That takes these two claims and those in access.stet.
 claim never uses private_rows.read_as except [
   access.viewer_for,
   access.writer_for,
   access.Viewer.report,
 ]
+
+claim never uses private_rows.Private.read_for_index
 
 // A hint's text can only be read through an attempt that has taken it.
 claim never uses Hints.up_to except [Attempt.hints_taken]
@@ -47,6 +50,10 @@ claim never uses Solution.confirms except [Attempt.is_wrong_at]
 claim never uses Solution.letter_at except [Attempt.reveal_square]
 claim never uses Attempt.reveal_square except [moves.reveal_square]
 claim never uses moves.reveal_square except [coaching.reveal_square]
+
+// No other route can try letters or take hints, even on a copy of her attempt that it doesn't save.
+claim never uses Attempt.write except [solving.fill_in]
+claim never uses Attempt.take_next_hint except [coaching.give_hint, coaching.nudge]
 
 fn add_routes(edit router: http.Router<Text>) {
   accounts.add_routes(edit router)

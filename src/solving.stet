@@ -63,7 +63,7 @@ type Pattern = Text
 
 data Filling is Json { letters: Pattern }
 
-fn fill_in(
+pub fn fill_in(
   caller: SignedIn<Text>,
   request: Request,
   id: Str,

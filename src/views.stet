@@ -63,7 +63,7 @@ pub data PuzzleView is Json {
 
 pub fn of_puzzle(puzzle: Puzzle, attempt: Attempt) -> PuzzleView {
   claim is_drawing_of(result.grid, puzzle, attempt)
-  claim result.solved == attempt.has_solved_all(puzzle)
+  claim result.solved == attempt.is_all_right(puzzle)
   claim (result.solved_unaided is not none) == result.solved
   claim if result.solved_unaided is some(labels) { labels == own_work(puzzle, attempt) }
 
