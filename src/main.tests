@@ -4,12 +4,14 @@ import random
 import tasks
 import server/access_test { Customer }
 import server/request_search
-import server/scenarios { TestClient, anonymous, day, power_loss, start, wait }
+import server/scenarios { Reply, TestClient, anonymous, day, power_loss, start, wait }
 import server/two_worlds
+import ./grid { Row }
 import ./model { Model, Step }
 import ./paper { Paper, Shape }
 import ./samples
 import ./scenes { fill_in, log_in, publish, ring_answers, show_square, sign_up, take_hint }
+import ./twins { Twins }
 
 fn with_server(scenario: fn()) { scenarios.run(main, scenario) }
 
@@ -377,6 +379,36 @@ test "nothing that Ann is sent depends on a letter that she hasn't entered or as
   )
 }
 
+// The setter has to be able to tell the worlds apart. He pencils in a note, since Ann is made to
+// repeat his requests, and would rightly learn the secret if he entered it or had it revealed.
+fn publish_chair(sam: TestClient, answer: Row, note: Str) -> Reply {
+  reply = sam.post("/puzzles", json.encode(samples.clued([answer, "O#######", "W#######"])))
+  _ = fill_in(sam, "/puzzles/{reply.text_at("id")}", "1-down", note)
+  reply
+}
+
+// No route is left out here. The grids differ only in the seventh square of 1-across, which none of
+// the made-up requests names.
+test "with every other square right or revealed, Ann can't tell what the last one is"
+    with scenarios {
+  set_time_limit(120s)
+  two_worlds.run(with_server, worlds => {
+    (ann, sam) = (sign_up("ann"), sign_up("sam"))
+    published = worlds.secretly_either(
+      owner: sam,
+      outsiders: [ann],
+      () => publish_chair(sam, "CHAIRMAN", note: "Y.."),
+      () => publish_chair(sam, "CHAIRMEN", note: "Z.."),
+    )
+
+    path = "/puzzles/{published.text_at("id")}"
+    expect fill_in(ann, path, "1-down", "COW").status() == 200
+    expect fill_in(ann, path, "1-across", "CHAIRM..").status() == 200
+    expect take_hint(ann, path, "1-across", 1).status() == 200
+    expect show_square(ann, path, "1-across", 8).text_at("grid.0") == "CHAIRM.N"
+  })
+}
+
 const full_grid: List<Text> = ["CAB", "ORE", "WET"]
 const wide_grid: List<Text> = ["CRAFT#", "O#XEON", "WOE#WE"]
 const tall_grid: List<Text> = ["#SO", "APT", "TA#", "ORB", "M#E"]
@@ -404,5 +436,19 @@ fn ride(papers: [Paper; 2], steps: [Step]) {
     for word in 0..papers[0].words.size {
       expected.play(Step { member: :ann, day: :today, word: u8(word), action: :write([:right; 6]) })
     }
+  })
+}
+
+test "no ride tells her anything about the squares that she hasn't asked about" with scenarios {
+  set_time_limit(120s)
+  seed = each(0..21)
+  var rng = random.new(seed)
+  printed = Paper([full_grid, wide_grid, tall_grid][seed % 3])
+  squares = printed.words.flat_map(word => copy word.squares)
+  secret = List.filled_by(1 + seed % 7, _ => squares[rng.below(squares.size)])
+  steps = List.filled_by(60, _ => model.draw_step(edit rng))
+  with_server(() => {
+    pair = Twins(printed, secret)
+    for step in steps { pair.play(step) }
   })
 }
