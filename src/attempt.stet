@@ -101,10 +101,45 @@ pub fn Attempt.write_all(edit self, squares: [Square], capitals: [u8]) {
   claim identical(self, Attempt { ..old self, marks: @marks })
   claim @keeps_reveals_of(old self)
 
+  // It's refused only for contradicting a revealed letter.
+  claim fails == any at, square in squares { (old self).contradicts(square, capitals[at]) }
+
+  // Her other squares are left alone, and each of these has what she wrote unless it's revealed.
+  claim every other: Size {
+    squares.has(other) or @marks.get(other) == (old @marks).get(other)
+  }
+
+  claim if succeeds { @has_written(squares, capitals, squares.size) }
+
   for at, square in squares {
-    invariant @keeps_reveals_of(old self)
+    invariant @keeps_reveals_of(old self) and (old self).keeps_reveals_of(self)
+    invariant every done in 0..at { not (old self).contradicts(squares[done], capitals[done]) }
+    invariant every other: Size {
+      squares.has(other) or @marks.get(other) == (old @marks).get(other)
+    }
+
+    invariant @has_written(squares, capitals, at)
 
     @write(square, Letter.of(capitals[at]))
+  }
+}
+
+spec fn Attempt.contradicts(self, square: Square, sent: u8) -> Bool {
+  @marks.get(square) is some(:revealed(shown)) and sent is 'A'..='Z' and sent != shown
+}
+
+// This is about the first `count` squares. If one were listed twice, its last letter would win.
+spec fn Attempt.has_written(self, squares: [Square], capitals: [u8], count: Int) -> Bool {
+  require count <= squares.size and count <= capitals.size
+
+  every at in 0..count {
+    if every later in at + 1..count { squares[later] != squares[at] } {
+      @marks.get(squares[at]) is some(mark) and match mark {
+        :empty => capitals[at] is not 'A'..='Z'
+        :entered(letter) => letter == capitals[at]
+        :revealed(_) => true
+      }
+    }
   }
 }
 

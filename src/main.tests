@@ -42,6 +42,42 @@ test "a member can submit a rectangle of letters and blocks" with scenarios {
   })
 }
 
+// Returns a puzzle of one entry.
+fn strip(rows: [Text], title: Int = 1, clue: Int = 1, hint: Int = 1, hints: Int = 1) -> Text {
+  direction = if rows.size == 1 { "across" } else { "down" }
+  sent = json.object()
+    .put("entry", "1-{direction}")
+    .put("type", "pun")
+    .put("clue", "c".repeat(clue))
+    .put("hints", List.filled(hints, "h".repeat(hint)))
+    .finish()
+  "\{\"title\":\"{"t".repeat(title)}\",\"grid\":{json.encode(rows)},\"clues\":[{sent}]}"
+}
+
+test "a puzzle may reach each limit, but not pass it" with scenarios {
+  with_server(() => {
+    sam = sign_up("sam")
+    for over in [0, 1] {
+      bodies = [
+        strip(["X".repeat(25 + over)]),
+        strip(List.filled(25 + over, "X")),
+        strip(["OX"], title: 200 + over),
+        strip(["OX"], title: 1 - over),
+        strip(["OX"], clue: 400 + over),
+        strip(["OX"], clue: 1 - over),
+        strip(["OX"], hint: 400 + over),
+        strip(["OX"], hint: 1 - over),
+        strip(["OX"], hints: 5 + over),
+        strip(["OX"], hints: 1 - over),
+      ]
+
+      for body in bodies {
+        expect sam.post("/puzzles", body).status() == [201, 400][over]
+      }
+    }
+  })
+}
+
 test "puzzles are listed newest first, a page at a time" with scenarios {
   with_server(() => {
     (sam, ann) = (sign_up("sam"), sign_up("ann"))

@@ -99,6 +99,9 @@ pub fn nudge(puzzle: Puzzle, edit attempt: Attempt, take record: Record) -> Advi
 fn advice(puzzle: Puzzle, attempt: Attempt, record: Record, chosen: Entry?) -> Advice {
   proved require if chosen is some(suggested) { not attempt.has_finished(suggested) }
 
+  // What she's sent has a square to fill.
+  claim if result.suggestion is some(sent) { sent.entry.value.letters.has('.') }
+
   entry = chosen else return Advice { suggestion: none }
   suggestions.Prospect { filled_crossings, opens, .. } =
     suggestions.prospect_of(entry, attempt, record)
