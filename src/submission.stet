@@ -1,6 +1,7 @@
 // What a setter sends, and how it's checked and becomes a puzzle.
 import error
 import json { Json }
+import text_search
 import ./grid { Grid, Label, Rows, Slot, Square }
 import ./hints { Hints, Ladder }
 import ./puzzle { Clue, ClueType, Crossing, Entry, Puzzle, Title }
@@ -77,7 +78,7 @@ fn Submission.clue_for(self, slot: Slot) -> SentClue {
 // Returns whether a run of whole words makes up the answer, as "ice cream" or "C-A-T" can. Part of
 // a word doesn't count, since that's how a hidden-word clue works.
 fn spells_out(text: Str, answer: Str) -> Bool {
-  capitals = text.upper_ascii()
+  capitals = text_search.fold(text).upper_ascii()
   words =
     capitals.bytes.split_where(byte => not byte.is_letter()).filter(word => not word.is_empty())
   for first in 0..words.size {

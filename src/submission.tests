@@ -43,3 +43,8 @@ test "neither a clue nor a hint may hand over the answer" {
 
 expect spells_out(each("cat", "It's “Cat”.", "C-A-T", "c c a t", "CA + T", "the cat's"), "CAT")
 expect not spells_out(each("", "Scatter", "Music at noon", "c a", "Act", "ca tea"), "CAT")
+
+test "an accent neither hides the answer nor ends a word" {
+  expect spells_out(each("A café", "CAFÉ", "cafe\u{301}", "Cafe™"), "CAFE")
+  expect not spells_out("Total in résumé", "SUM")
+}
