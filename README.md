@@ -50,13 +50,35 @@ A grid is up to 25 by 25 capital letters, with `#` for a block, and is numbered 
 
 ## What's proved, and what isn't
 
-| Rule | Proved | Checked at every save | Only tested |
-|-|-|-|-|
-| No letter is given away | Only the reveal route reads a letter of the answers. Other routes can only ask whether an entered letter is right. Revealing a square changes no other | | That it's the square she named, and that her replies are the same for two puzzles whose unseen letters differ |
-| Hints come one level at a time | Taking a hint raises that entry's level by one, and no other's. Hints can only be read up to an attempt's level | A request adds at most one hint, and takes none back | That a retry doesn't take a second |
-| A revealed square is never unaided | An entry counts as unaided exactly when every square has the right letter, entered and not revealed, and she had no hint for it and wasn't told that it's wrong. Writing can't change a revealed square | A revealed square stays revealed | The totals in her record and the setter's report |
-| A finished entry is never suggested | A suggested entry has an empty square, and no unfinished candidate scores higher | | The score, and which entries are the candidates |
-| The entry that's blamed is the worst | One is named exactly when an entry has a wrong letter. It has one, and no such entry blocks more | | Finding the crossings, and counting those that are blocked |
-| Her letters are kept, and are hers | An attempt is only read for its solver, or for a report to its puzzle's setter | Only she changes it, and a published puzzle never changes | That a report shows no letters, and that letters survive crashes and requests that are sent at once |
+**No letter is given away.**
+- Proved: only the reveal route reads a letter of the answers, and it reveals just the square that she named. The grid that she's shown has the puzzle's shape and her own letters.
+- Proved in src/secrecy.stet, refusals included: with other answers, a suggestion, a nudge or a hint would be the same. So would her view of the puzzle and the reply to writing or revealing, unless the square that she asked for differs or just one of the two is solved. "Why am I stuck", and what a puzzle adds to her record, depend on the answers only through which of her letters are right.
+- Proved: the suggestion and nudge routes check her letters only in other puzzles.
+- Only tested: that the handlers send those replies and nothing more, and that a clue or a hint that spells out its own answer is refused. Nothing else is checked about what a setter's words give away, and nothing about how long a reply takes.
 
-Nothing is proved about what a setter writes in a title, a clue or a hint.
+**Hints come one level at a time.**
+- Proved for every route: a save adds at most one hint to an attempt, and takes none back.
+- Proved: a request for a hint is accepted exactly when that level exists and skips none. An entry shows just the hints that she has taken. A nudge is null exactly when no unfinished entry has a hint left.
+- Only tested: that a retried nudge doesn't take a second hint, and that nudges sent at once get one each.
+
+**A revealed square is never unaided.**
+- Proved for every route: a revealed square stays revealed, being told that an entry is wrong stays too, and an attempt is deleted only once its solver has left.
+- Proved: an entry is unaided exactly when every square has the right letter, entered and not revealed, and she had no hint for it and wasn't told that it's wrong. Just those entries are listed in a solved puzzle, or credited when an attempt is added to a record or a report.
+- Only tested: finding the attempts to add up, and the report's counts of help.
+
+**A finished entry is never suggested.**
+- Proved: the entry in a suggestion or a nudge has an empty square, and no unfinished candidate scores higher. A suggestion is null exactly when every entry is finished. More filled crossings, more openings, or more successes in as many tries never lower a score.
+- Only tested: the score's exact weights, the counts that go into it, its ties, and which entries are the candidates.
+
+**The entry that's blamed is the worst.**
+- Proved: one is named exactly when an entry has a wrong letter. It has one, no such entry blocks more, ties go as NOTES.md says, and it counts as help with that entry.
+- Only tested: the number in the reply's `blocks`.
+
+**Her letters are kept, and are hers.**
+- Proved for every route: only she changes her attempts, none is started without a letter or help, and a published puzzle never changes.
+- Proved: an attempt is only read for its solver, or for a report to its puzzle's setter. Writing letters to an entry's squares changes no others, puts each letter in its square unless that's revealed, and is refused only for contradicting a revealed letter.
+- Only tested: reading those letters from the request and saving the result, that a report shows no letters, and that letters survive crashes and requests that are sent at once.
+
+What's proved for every route is also checked at each save. The quotas, and that a puzzle belongs to the member who submitted it, are checked at each save but not proved.
+
+The proofs are about calls that don't panic, and they trust the library's store and sign-in. They start from a stored puzzle, so numbering a grid and finding its squares and crossings are only tested. For that and the rest, src/model.tests plays generated rides on generated grids, and compares the replies word for word with a plain model's.

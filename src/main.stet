@@ -3,9 +3,12 @@
 // What must never happen, and what stops it:
 // - A solver is shown a letter that she didn't enter or ask for. The claims below limit who reads a
 //   Solution, and secrecy.stet proves that her replies don't give it away.
-// - She skips a level of hint. `State.rules` refuses that, whichever route tries.
+// - She skips a level of hint. It's proved in `State.rules` that no route lets her.
 // - A revealed square counts as unaided. `Attempt.solved_unaided` claims that it doesn't, and
 //   `State.rules` keeps the square revealed.
+// - Help that she has had is forgotten, or a report counts someone who never started. `State.rules`
+//   rules out both.
+// - A suggestion lets on whether her letters are right. Its handler claims not to check them.
 // - A finished entry is suggested. `moves.advice` can't be given one.
 // - Someone else sees or changes her letters. access.stet and `State.rules` refuse that.
 // - She's told that a right entry is wrong. `blockers.worst` claims that she isn't.
