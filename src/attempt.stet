@@ -113,11 +113,8 @@ pub fn Attempt.write_all(edit self, squares: [Square], capitals: [u8]) {
 
   for at, square in squares {
     invariant @keeps_reveals_of(old self) and (old self).keeps_reveals_of(self)
-    invariant every done in 0..at { not (old self).contradicts(squares[done], capitals[done]) }
-    invariant every other: Size {
-      squares.has(other) or @marks.get(other) == (old @marks).get(other)
-    }
 
+    // The squares before this one have been written.
     invariant @has_written(squares, capitals, at)
 
     @write(square, Letter.of(capitals[at]))

@@ -68,6 +68,7 @@ pub fn worst(puzzle: Puzzle, attempt: Attempt) -> Entry? {
     }
   }
 
+  // These settle the result, ties included, which secrecy.stet relies on.
   claim (result is none) == every entry in puzzle.entries { not attempt.has_slip(puzzle, entry) }
   claim if result is some(found) {
     any at, entry in puzzle.entries { identical(entry, found) and is_worst(puzzle, attempt, at) }

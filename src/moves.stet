@@ -75,8 +75,13 @@ pub data Suggestion { entry: format.Flat<EntryView>, filled_crossings: Int, open
 pub data Advice { suggestion: Suggestion? }
 pub Advice is Json { writes_null = true }
 
+spec fn Advice.leaves_her_a_square(self) -> Bool {
+  if @suggestion is some(sent) { sent.entry.value.letters.has('.') } else { true }
+}
+
 // `record` is from her other puzzles.
 pub fn suggest(puzzle: Puzzle, attempt: Attempt, take record: Record) -> Advice {
+  claim result.leaves_her_a_square()
   claim (result.suggestion is none) == puzzle.entries.all(entry => attempt.has_finished(entry))
 
   record.add_unchecked(puzzle, attempt)
@@ -85,6 +90,7 @@ pub fn suggest(puzzle: Puzzle, attempt: Attempt, take record: Record) -> Advice 
 
 // Suggests a clue that has a hint left, and gives her the gentlest one.
 pub fn nudge(puzzle: Puzzle, edit attempt: Attempt, take record: Record) -> Advice {
+  claim result.leaves_her_a_square()
   claim (result.suggestion is none) == every entry in puzzle.entries {
     not (old attempt).has_hint_left(entry) or (old attempt).has_finished(entry)
   }
@@ -98,9 +104,7 @@ pub fn nudge(puzzle: Puzzle, edit attempt: Attempt, take record: Record) -> Advi
 
 fn advice(puzzle: Puzzle, attempt: Attempt, record: Record, chosen: Entry?) -> Advice {
   proved require if chosen is some(suggested) { not attempt.has_finished(suggested) }
-
-  // What she's sent has a square to fill.
-  claim if result.suggestion is some(sent) { sent.entry.value.letters.has('.') }
+  claim result.leaves_her_a_square()
 
   entry = chosen else return Advice { suggestion: none }
   suggestions.Prospect { filled_crossings, opens, .. } =

@@ -37,6 +37,7 @@ pub fn Report.add(edit self, puzzle: Puzzle, attempt: Attempt) {
 
   @solvers += 1
   for at, entry in puzzle.entries {
+    // The clues before this one have been counted.
     invariant @credits(old self, at, puzzle, attempt)
 
     edit clue = @clues[at]

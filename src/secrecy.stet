@@ -59,6 +59,7 @@ pub fn nudge_hides_answers(
   proof_only(identical(first, second))
 }
 
+// As a function that edits nothing, it's known to depend only on the fields that it reads.
 fn nudged(puzzle: Puzzle, attempt: Attempt, record: Record) -> Outcome<moves.Advice> {
   outcome(attempt, own => moves.nudge(puzzle, edit own, record))
 }

@@ -45,6 +45,7 @@ pub proof fn more_never_scores_less(lesser: Prospect, greater: Prospect) {
   require lesser.tally.solved_unaided <= greater.tally.solved_unaided
   claim lesser.score() <= greater.score()
 
+  // Each of the score's three parts is a fraction that's rounded down.
   (length, tried) = (lesser.length, lesser.tally.tried + 2)
   (fewer, more) = (lesser.tally.solved_unaided + 1, greater.tally.solved_unaided + 1)
   rounding_keeps_order(
@@ -62,7 +63,6 @@ proof fn rounding_keeps_order(a: Int, b: Int, c: Int, d: Int) {
   claim a / b <= c / d
 
   prove a / b * b * d <= c * b
-  prove a / b * d <= c
 }
 
 // Returns the unfinished entry with the best score, or the first of those that tie.

@@ -133,6 +133,7 @@ fn drawn_squares(puzzle: Puzzle, attempt: Attempt) -> List<u8> {
 
   var symbols = List.filled(puzzle.width * puzzle.height, block)
   for done, entry in puzzle.entries {
+    // The entries so far are drawn, and any other square is still a block.
     invariant every square, drawn in symbols {
       is_drawn_as(drawn, square, puzzle.entries[..done], attempt)
     }
