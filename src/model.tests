@@ -1,6 +1,5 @@
 // A plain model of three members and two puzzles, written from the rules. It calls none of the
 // server's code, and expects each reply word for word.
-import arrays
 import json { Json }
 import random { Rng }
 import server/scenarios { TestClient }
@@ -22,13 +21,17 @@ pub data Step { member: Member, day: Day, word: u8, action: Action }
 
 // Mostly writing, and mostly right, so that entries get solved before help has touched them all.
 pub fn draw_step(edit rng: Rng) -> Step {
-  strokes = [Stroke.right, :right, :right, :right, :wrong, :blank]
+  var strokes = [Stroke.right; 6]
+  for edit stroke in strokes {
+    stroke = [Stroke.right, :right, :right, :right, :wrong, :blank][rng.below(6)]
+  }
+
   action: Action = match rng.below(12) {
     0 => :hint(rng.below(3) + 1)
     1 => :show(rng.below(4) + 1)
     2 | 3 => :nudge
     4 | 5 => :ask_why
-    else => :write(arrays.map(strokes, _ => strokes[rng.below(6)]))
+    else => :write(strokes)
   }
 
   member = [Member.ann, :ann, :ann, :ann, :ann, :ann, :bo, :sam][rng.below(8)]
