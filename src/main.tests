@@ -11,6 +11,7 @@ import ./model { Model, Step }
 import ./paper { Paper, Shape }
 import ./samples
 import ./scenes { fill_in, log_in, publish, ring_answers, show_square, sign_up, take_hint }
+import ./submission { Submission }
 import ./twins { Twins }
 
 fn with_server(scenario: fn()) { scenarios.run(main, scenario) }
@@ -486,5 +487,29 @@ test "no ride tells her anything about the squares that she hasn't asked about" 
   with_server(() => {
     pair = Twins(printed, secret)
     for step in steps { pair.play(step) }
+  })
+}
+
+// Returns a puzzle of 50 entries whose texts are as long as JSON can make them.
+fn wordy_puzzle() -> Submission {
+  var sent = samples.clued(List.filled(25, "X".repeat(25)))
+  text = "\u{1}".repeat(400)
+  for edit clue in sent.clues {
+    clue.clue = text
+    clue.hints = List.filled(5, text)
+  }
+
+  sent
+}
+
+fn stored_bytes() -> Int { scenarios.stored_rows().sum(row => row.key.size + row.value.size) }
+
+test "asking for a square under a new key doesn't store a copy of the puzzle" with scenarios {
+  with_server(() => {
+    (ann, path) = (sign_up("ann"), publish(sign_up("sam"), wordy_puzzle()))
+    _ = show_square(ann, path, "1-across", 1)
+    before = stored_bytes()
+    expect show_square(ann.with_header("idempotency-key", "k"), path, "1-across", 1).status() == 200
+    expect stored_bytes() - before < 1_000
   })
 }
