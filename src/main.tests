@@ -502,7 +502,9 @@ fn wordy_puzzle() -> Submission {
   sent
 }
 
-fn stored_bytes() -> Int { scenarios.stored_rows().sum(row => row.key.size + row.value.size) }
+fn stored_bytes() -> Int {
+  scenarios.stored_rows().sum(row => row.key.size + row.value.size)
+}
 
 test "asking for a square under a new key doesn't store a copy of the puzzle" with scenarios {
   with_server(() => {
@@ -511,5 +513,41 @@ test "asking for a square under a new key doesn't store a copy of the puzzle" wi
     before = stored_bytes()
     expect show_square(ann.with_header("idempotency-key", "k"), path, "1-across", 1).status() == 200
     expect stored_bytes() - before < 1_000
+  })
+}
+
+// This finds a new route by itself, unless it needs another body or other parameters.
+test "on every route, a key stores under 20 KB, and a retry gets the same reply" with scenarios {
+  set_time_limit(120s)
+  with_server(() => {
+    (ann, path) = (sign_up("ann"), publish(sign_up("sam"), wordy_puzzle()))
+    body = json.object().put("letters", "Z".repeat(24) + ".").finish()
+    for level in 1..=4 { _ = take_hint(ann, path, "1-across", level) }
+    _ = ann.put("{path}/entries/1-across", body)
+
+    for key, (method, pattern) in scenarios.served_routes() {
+      rest = pattern.strip_prefix("/puzzles/:id") else continue
+      target = path + scenarios.fill_in_path(rest.replace(":entry", "1-across"), ["1"])[0]
+      (keyed, before) = (ann.with_header("idempotency-key", "{key}"), stored_bytes())
+      (first, retry) = (keyed.call(method, target, body), keyed.call(method, target, body))
+      expect first.status() == if rest == "/report" { 403 } else { 200 }
+      expect retry.status() == first.status() and retry.body == first.body
+      expect stored_bytes() - before < 20_000
+    }
+  })
+}
+
+// That's enough to send each square of the largest grid by itself, 16 times over.
+test "a member has 10,000 keys a day, and can still write without one" with scenarios {
+  set_time_limit(5m)
+  with_ring((ann, path) => {
+    for key in 1..=10_001 {
+      reply = ann.with_header("idempotency-key", "{key}").post("{path}/stuck", "")
+      expect reply.status() == if key <= 10_000 { 200 } else { 429 }
+    }
+
+    expect fill_in(ann, path, "1-across", "CAT").status() == 200
+    wait(day + 1h)
+    expect ann.with_header("idempotency-key", "next").post("{path}/nudge", "").status() == 200
   })
 }
