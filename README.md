@@ -46,6 +46,8 @@ Then solve it:
 
 An entry has had help if she took a hint for it, was told that it's wrong, or had any of its squares revealed. Errors are `{"error": code, "message": text}`.
 
+A write that's sent again within a day under the same `Idempotency-Key` isn't done twice. It gets the first reply, or the puzzle as it is now if that reply was over 16 KiB. A member may use 10,000 keys a day, and then gets 429 for a new one.
+
 A grid is up to 25 by 25 capital letters, with `#` for a block, and is numbered as in a newspaper. Each run of two or more letters needs a clue and 1 to 5 hints, gentlest first, of up to 400 bytes each. Its type is `definition`, `fill_in_the_blank`, `trivia`, `pun`, `anagram`, `charade`, `container`, `deletion`, `hidden`, `homophone`, `reversal`, `double_definition`, `cryptic_definition` or `other`. A member may submit 200,000 clues and start 10,000 puzzles. All the data has to fit in memory.
 
 ## What's proved, and what isn't

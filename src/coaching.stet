@@ -7,7 +7,7 @@ import ./grid { Label }
 import ./moves { Advice }
 import ./puzzle { ClueType }
 import ./solution { Solution }
-import ./solving { change_attempt }
+import ./solving { change_attempt, change_grid }
 import ./state { database }
 
 pub fn add_routes(edit router: http.Router<Text>) {
@@ -61,8 +61,8 @@ pub fn reveal_square(
   entry: Label,
   position: Int,
 ) -> Response {
-  change_attempt(caller, request, id, (puzzle, attempt) => {
-    http.json_of(200, moves.reveal_square(puzzle, edit attempt, puzzle.entry(entry), position))
+  change_grid(caller, request, id, (puzzle, attempt) => {
+    moves.reveal_square(puzzle, edit attempt, puzzle.entry(entry), position)
   })
 }
 

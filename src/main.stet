@@ -12,6 +12,8 @@
 // - A finished entry is suggested. `moves.advice` can't be given one.
 // - Someone else sees or changes her letters. access.stet and `State.rules` refuse that.
 // - She's told that a right entry is wrong. `blockers.worst` claims that she isn't.
+// - A member fills the store with the replies that are kept for retries. `main` limits their size
+//   and their number.
 
 import cores
 import settings
@@ -78,12 +80,14 @@ fn main() {
 
   http_config = http.Config {
     max_body: 65_536,
-    logged_params: ["id"],  // The log shows each write's :id, so it mustn't be a secret.
+    max_kept_response: 16_384,  // This fits any reply that's about one entry, such as a nudge.
+    logged_params: ["id"],      // The log shows each write's :id, so it mustn't be a secret.
   }
 
   // Check the settings first, since opening the data may upgrade it, and that can't be undone.
   http_config.validate(host)
-  with saved_state.Store = database.open() {
+  store_options = saved_state.Options { max_idempotency_keys_per_caller: 10_000 }
+  with saved_state.Store = database.open(store_options) {
     // Up to four cores serve requests. They share what's provided above, and each has its own
     // copy of anything that's created inside this call.
     cores.each(config.core_count(port), _ => {

@@ -551,3 +551,15 @@ test "a member has 10,000 keys a day, and can still write without one" with scen
     expect ann.with_header("idempotency-key", "next").post("{path}/nudge", "").status() == 200
   })
 }
+
+test "a late retry doesn't put her old letters back in a large puzzle" with scenarios {
+  with_server(() => {
+    (ann, path) = (sign_up("ann"), publish(sign_up("sam"), wordy_puzzle()))
+    keyed = ann.with_header("idempotency-key", "k")
+    expect fill_in(keyed, path, "1-across", "A".repeat(25)).status() == 200
+    latest = fill_in(ann, path, "1-across", "B".repeat(25))
+    expect fill_in(keyed, path, "1-across", "A".repeat(25)).body == latest.body
+    expect fill_in(keyed, path, "1-across", "C".repeat(25)).text_at("error") == "key_reused"
+    expect ann.get(path).body == latest.body
+  })
+}

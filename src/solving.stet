@@ -57,6 +57,21 @@ pub fn change_attempt(
   })
 }
 
+// This is for a move that replies with the whole puzzle, which may be too large to keep. A retry
+// under the same key then gets the puzzle as it is now, and the move isn't made again.
+pub fn change_grid(
+  caller: SignedIn<Text>,
+  request: Request,
+  id: Str,
+  move: fn(Puzzle, edit Attempt) -> PuzzleView fails error.Error,
+) -> Response {
+  change_attempt(caller, request, id, (puzzle, attempt) => {
+    http.json_of(200, move(puzzle, edit attempt))
+  }) catch error.Error { cause: :already_done, .. } {
+    http.json_of(200, show(caller, request, id))
+  }
+}
+
 type Pattern = Text
   where it.bytes.all(byte => byte.is_letter() or byte == '.'),
     "must be letters, with . for an empty square"
@@ -70,7 +85,7 @@ pub fn fill_in(
   entry: Label,
   sent: Filling,
 ) -> Response {
-  change_attempt(caller, request, id, (puzzle, attempt) => {
-    http.json_of(200, moves.fill_in(puzzle, edit attempt, puzzle.entry(entry), sent.letters))
+  change_grid(caller, request, id, (puzzle, attempt) => {
+    moves.fill_in(puzzle, edit attempt, puzzle.entry(entry), sent.letters)
   })
 }
