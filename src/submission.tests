@@ -48,3 +48,9 @@ test "an accent neither hides the answer nor ends a word" {
   expect spells_out(each("A café", "CAFÉ", "cafe\u{301}", "Cafe™"), "CAFE")
   expect not spells_out("Total in résumé", "SUM")
 }
+
+test "the end of a contraction doesn't start an answer" {
+  var sent = clued(["SON"])
+  sent.clues[0].clue = "Dad's on the phone to him"
+  expect refusal(sent) == "accepted"
+}
