@@ -54,3 +54,34 @@ test "the end of a contraction doesn't start an answer" {
   sent.clues[0].clue = "Dad's on the phone to him"
   expect refusal(sent) == "accepted"
 }
+
+// Each word as it's written, and its letters.
+const words: List<(Text, Text)> = [
+  ("on", "ON"),
+  ("Dad's", "DADS"),
+  ("isn’t", "ISNT"),
+  ("he'd", "HED"),
+  ("I'm", "IM"),
+  ("WE'LL", "WELL"),
+  ("you're", "YOURE"),
+  ("who'd've", "WHODVE"),
+  ("'sup'", "SUP"),
+  ("(t)", "T"),
+  ("résumé", "RESUME"),
+]
+
+test "an answer is spelled out from the start of a word, and hidden from anywhere inside it" {
+  ((first, head), (second, tail)) = (each(words), each(words))
+  for gap in [" ", ", ", "-", "—", " '"] {
+    for start in 0..head.size {
+      expect spells_out("Quiz{gap}{first}{gap}{second}", "{head[start..]}{tail}") == (start == 0)
+    }
+  }
+}
+
+test "a number's ending isn't a word, but a word may follow a number or an apostrophe" {
+  (number, ending) =
+    each(("1920", "s"), ("80'", "s"), ("1", "st"), ("2", "nd"), ("3", "rd"), ("4", "th"))
+  expect not spells_out("{number}{ending} car", "{ending.upper_ascii()}CAR")
+  expect spells_out(each("l'amour", "2amour", "'amour'"), "AMOUR")
+}
