@@ -23,5 +23,6 @@
 - In her record, an entry is tried once she has finished it or had help with it.
 - A suggestion uses her record from other puzzles, and the entries that she has finished in this one, which it takes to be right. So it never checks this grid for her. `GET /record` does count what's right in every puzzle.
 - A suggestion scores up to 500 for the share of the entry's squares that are filled crossings, 300 for her rate with its type, and 200 for the entries that it would give a letter to.
+- A clue or a hint spells out its answer if whole words in a row make it up, as in "ice cream" or "C-A-T". They may stop at an apostrophe, as in "cat's", but can't start with the end of a contraction or a number, so "Dad's on" is fair for SON.
 - A nudge passes over entries that have no hints left.
 - A report counts those who have entered a letter or had help. It leaves out the setter, and members who have left.

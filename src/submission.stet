@@ -79,15 +79,28 @@ fn Submission.clue_for(self, slot: Slot) -> SentClue {
 // a word doesn't count, since that's how a hidden-word clue works.
 fn spells_out(text: Str, answer: Str) -> Bool {
   capitals = text_search.fold(text).upper_ascii()
-  words =
-    capitals.bytes.split_where(byte => not byte.is_letter()).filter(word => not word.is_empty())
-  for first in 0..words.size {
+  runs = capitals.bytes.chunks_by(byte => byte.is_letter())  // Words, and what's between them.
+  for first in 0..runs.size {
+    if not runs[first][0].is_letter() or is_ending(runs, first) { continue }
     var rest = answer.bytes
-    for word in words[first..] {
-      rest = rest.strip_prefix(word) else break
+    for run in runs[first..] {
+      if not run[0].is_letter() { continue }
+      rest = rest.strip_prefix(run) else break
       if rest.is_empty() { return true }
     }
   }
 
   false
+}
+
+// Returns whether this run of letters only ends a contraction or a number, as in "isn't" or "4th".
+fn is_ending(runs: [[u8]], at: Size) -> Bool {
+  gap = runs.get(at - 1) else return false
+  letters = runs[at].utf8_lossy()
+  if gap[gap.size - 1].is_digit() { return letters is "S" | "ST" | "ND" | "RD" | "TH" }
+
+  // An apostrophe joins them to a word or a number. After anything else, it opens a quotation.
+  before = gap.strip_suffix("'") else return false
+  is_joined = if before.last() is some(byte) { byte.is_digit() } else { at > 1 }
+  is_joined and letters is "S" | "T" | "D" | "M" | "LL" | "RE" | "VE"
 }

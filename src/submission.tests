@@ -84,4 +84,5 @@ test "a number's ending isn't a word, but a word may follow a number or an apost
     each(("1920", "s"), ("80'", "s"), ("1", "st"), ("2", "nd"), ("3", "rd"), ("4", "th"))
   expect not spells_out("{number}{ending} car", "{ending.upper_ascii()}CAR")
   expect spells_out(each("l'amour", "2amour", "'amour'"), "AMOUR")
+  expect spells_out(each("'S-O-N'", "Spelt 's o n'"), "SON")
 }
