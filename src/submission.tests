@@ -86,3 +86,8 @@ test "a number's ending isn't a word, but a word may follow a number or an apost
   expect spells_out(each("l'amour", "2amour", "'amour'"), "AMOUR")
   expect spells_out(each("'S-O-N'", "Spelt 's o n'"), "SON")
 }
+
+test "letters in Unicode's other styles don't hide the answer" {
+  expect spells_out(each("The 𝐶𝑎𝑡 in the Hat", "𝐜𝐚𝐭", "𝘊𝘈𝘛", "ⓒⓐⓣ", "ＣＡＴ"), "CAT")
+  expect not spells_out("𝑆𝑐𝑎𝑡𝑡𝑒𝑟", "CAT")
+}
