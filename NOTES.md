@@ -2,7 +2,7 @@
 
 ## Open questions
 - **Is a full but wrong entry "finished"?** We say yes: an entry is finished once every square has a letter. Suggesting it again would tell her that it's wrong before she asked. She finds out by asking why she's stuck.
-- **May a hint give letters away?** She asked for the hint, so it may. But a puzzle is refused if a clue or a hint spells out its own answer, whatever its case or accents. Beyond that, what the words say, and whether each hint is stronger than the last, is up to the setter.
+- **May a hint give letters away?** She asked for the hint, so it may. But a puzzle is refused if a clue or a hint spells out its own answer, whatever its case, accents or style of letter. Beyond that, what the words say, and whether each hint is stronger than the last, is up to the setter.
 - **May her record check an entry for free?** Today it does: `GET /record` counts right entries in unfinished puzzles too, so she can test a guess with it, and that isn't counted as help. It only ever judges letters that she has entered.
 - **Who is a setter?** Any member. Every member can solve every puzzle as soon as it's submitted.
 - **Can a puzzle be corrected or withdrawn?** No, since solvers' letters depend on it. It stays even if its setter leaves.
