@@ -5,6 +5,7 @@ import format
 import json { Json }
 import ./attempt { Attempt, Letter }
 import ./blockers
+import ./grid { Label }
 import ./puzzle { Entry, Puzzle }
 import ./record { Record }
 import ./suggestions
@@ -62,6 +63,11 @@ pub fn ask_why(puzzle: Puzzle, edit attempt: Attempt) -> Explanation {
   // She's shown the worst entry, and that counts as help with it.
   claim result.wrong_entry?.entry == blockers.worst(puzzle, old attempt)?.label
   claim if blockers.worst(puzzle, old attempt) is some(worst) { attempt.was_told_wrong(worst) }
+  claim if blockers.worst(puzzle, old attempt) is some(worst) {
+    result.blocks == blockers.blocks(puzzle, attempt, worst)
+  } else {
+    result.blocks == 0 and identical(attempt, old attempt)
+  }
 
   found = blockers.worst(puzzle, attempt) else return Explanation { wrong_entry: none, blocks: 0 }
   attempt.tell_wrong(found)
@@ -79,9 +85,12 @@ spec fn Advice.leaves_her_a_square(self) -> Bool {
   if @suggestion is some(sent) { sent.entry.value.letters.has('.') } else { true }
 }
 
+spec fn Advice.label(self) -> Label? { @suggestion?.entry.value.entry }
+
 // `record` is from her other puzzles.
 pub fn suggest(puzzle: Puzzle, attempt: Attempt, take record: Record) -> Advice {
   claim result.leaves_her_a_square()
+  claim any suggestions.best(_, _, _) returned best { result.label() == best?.label }
   claim (result.suggestion is none) == puzzle.entries.all(entry => attempt.has_finished(entry))
 
   record.add_unchecked(puzzle, attempt)
@@ -91,8 +100,20 @@ pub fn suggest(puzzle: Puzzle, attempt: Attempt, take record: Record) -> Advice 
 // Suggests a clue that has a hint left, and gives her the gentlest one.
 pub fn nudge(puzzle: Puzzle, edit attempt: Attempt, take record: Record) -> Advice {
   claim result.leaves_her_a_square()
+  claim any suggestions.best(_, _, _) returned best { result.label() == best?.label }
   claim (result.suggestion is none) == every entry in puzzle.entries {
-    not (old attempt).has_hint_left(entry) or (old attempt).has_finished(entry)
+    (old attempt).hint_level(entry.label) >= entry.hints.levels()
+      or not (old attempt).has_gap(entry)
+  }
+
+  // She gets one more hint for the entry that's named, and none for any other.
+  claim every label: Label {
+    attempt.hint_level(label)
+      == (old attempt).hint_level(label) + if result.label() == label { 1 } else { 0 }
+  }
+
+  claim if result.suggestion is some(sent) {
+    sent.entry.value.hints.size == attempt.hint_level(sent.entry.value.entry)
   }
 
   record.add_unchecked(puzzle, attempt)
@@ -105,6 +126,7 @@ pub fn nudge(puzzle: Puzzle, edit attempt: Attempt, take record: Record) -> Advi
 fn advice(puzzle: Puzzle, attempt: Attempt, record: Record, chosen: Entry?) -> Advice {
   proved require if chosen is some(suggested) { not attempt.has_finished(suggested) }
   claim result.leaves_her_a_square()
+  claim result.label() == chosen?.label
 
   entry = chosen else return Advice { suggestion: none }
   suggestions.Prospect { filled_crossings, opens, .. } =
