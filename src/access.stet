@@ -31,14 +31,39 @@ pub fn Viewer.read(self, stored: Private<Attempt>) -> Attempt? {
   stored.read(@reader)
 }
 
+pub spec fn Viewer.has_saved(self, state: State, puzzle_id: Str, attempt: Attempt) -> Bool {
+  state.attempts.row((@reader.owner, puzzle_id)) is some(row)
+    and row.read(@reader) is some(saved)
+    and identical(saved, attempt)
+}
+
 // Returns an empty grid if the viewer hasn't started this puzzle, and fails if there isn't one.
 pub fn Viewer.attempt(self, state: State, puzzle_id: Str) -> Attempt {
+  // `State.rules` compares each save with this, so they'd mean nothing if it missed her row.
+  claim if state.attempts.row((@reader.owner, puzzle_id)) is not none {
+    succeeds and @has_saved(state, puzzle_id, result)
+  } else {
+    if succeeds {
+      every mark in result.marks { mark is :empty }
+    }
+  }
+
   stored =
     state.attempts.get((@reader.owner, puzzle_id)) else return Attempt(state.puzzle(puzzle_id))
   @read(stored) else panic("an attempt is stored under its solver's id")
 }
 
-pub fn Viewer.save(self, edit state: State, puzzle_id: Str, take attempt: Attempt) {
+// Saves nothing if the attempt is still as it was loaded.
+pub fn Viewer.save(
+  self,
+  edit state: State,
+  puzzle_id: Str,
+  loaded: Attempt,
+  take attempt: Attempt,
+) {
+  claim attempt == loaded or @has_saved(state, puzzle_id, attempt)
+
+  if attempt == loaded { return }
   state.attempts.put((@reader.owner, puzzle_id), Private(@reader.owner, attempt))
 }
 

@@ -24,6 +24,13 @@ fn suggest(caller: SignedIn<Text>, request: Request, id: Str) -> Advice {
   claim never uses Solution.confirms except [access.Viewer.record]
   claim before access.Viewer.record(_, _, left_out) { left_out == id }
 
+  // What she has finished is judged by her attempt at this puzzle.
+  claim before moves.suggest(_, given, _) {
+    any access.Viewer.attempt(_, _, opened) returned hers {
+      opened == id and identical(given, hers)
+    }
+  }
+
   database.read(request, state => {
     viewer = access.viewer_for(caller)
     moves.suggest(state.puzzle(id), viewer.attempt(state, id), viewer.record(state, except: id))
@@ -49,6 +56,8 @@ pub fn give_hint(
   entry: Label,
   level: Int,
 ) -> Response {
+  claim before moves.take_hint(_, _, named, asked) { named.label == entry and asked == level }
+
   change_attempt(caller, request, id, (puzzle, attempt) => {
     http.json_of(200, moves.take_hint(puzzle, edit attempt, puzzle.entry(entry), level))
   })
@@ -61,12 +70,16 @@ pub fn reveal_square(
   entry: Label,
   position: Int,
 ) -> Response {
+  claim before moves.reveal_square(_, _, named, asked) {
+    named.label == entry and asked == position
+  }
+
   change_grid(caller, request, id, (puzzle, attempt) => {
     moves.reveal_square(puzzle, edit attempt, puzzle.entry(entry), position)
   })
 }
 
-fn explain_stuck(caller: SignedIn<Text>, request: Request, id: Str) -> Response {
+pub fn explain_stuck(caller: SignedIn<Text>, request: Request, id: Str) -> Response {
   change_attempt(caller, request, id, (puzzle, attempt) => {
     http.json_of(200, moves.ask_why(puzzle, edit attempt))
   })

@@ -35,6 +35,8 @@ import ./setting
 import ./solution { Solution }
 import ./solving
 import ./state { database }
+import ./submission { Submission }
+import ./views
 
 // An attempt can only be read for its solver, or counted in a report for its puzzle's setter.
 // That takes these two claims and those in access.stet.
@@ -55,6 +57,20 @@ claim never uses Solution.confirms except [Attempt.is_wrong_at]
 claim never uses Solution.letter_at except [Attempt.reveal_square]
 claim never uses Attempt.reveal_square except [moves.reveal_square]
 claim never uses moves.reveal_square except [coaching.reveal_square]
+
+// Her letters are checked only for the setter's report, and for the replies that secrecy.stet has
+// proofs about. Anything that's added to this list needs a proof there.
+claim never uses Attempt.is_wrong_at except [
+  views.of_puzzle,
+  moves.ask_why,
+  access.Viewer.record,
+  access.Viewer.report,
+]
+
+claim never uses moves.ask_why except [coaching.explain_stuck]
+
+// A guess can't be made into a Solution, to be compared with the real one.
+claim never uses Solution.new except [Submission.to_puzzle]
 
 // No other route can try letters or take hints, even on a copy of her attempt that it doesn't save.
 claim never uses Attempt.write except [solving.fill_in]

@@ -48,11 +48,14 @@ pub fn change_attempt(
   act: fn(Puzzle, edit Attempt) -> Response fails error.Error,
 ) -> Response {
   database.write(request, caller, (state, tx) => {
+    // She's never sent help that isn't saved.
+    claim if succeeds { access.Viewer.save(puzzle_id: id) returned _ }
+
     viewer = access.writer_for(tx)
     original = viewer.attempt(state, id)
     var attempt = copy original
     response = act(state.puzzle(id), edit attempt)
-    if attempt != original { viewer.save(edit state, id, attempt) }
+    viewer.save(edit state, id, original, attempt)
     response
   })
 }
@@ -85,6 +88,10 @@ pub fn fill_in(
   entry: Label,
   sent: Filling,
 ) -> Response {
+  claim before moves.fill_in(_, _, named, letters) {
+    named.label == entry and letters == sent.letters
+  }
+
   change_grid(caller, request, id, (puzzle, attempt) => {
     moves.fill_in(puzzle, edit attempt, puzzle.entry(entry), sent.letters)
   })
