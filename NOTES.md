@@ -2,9 +2,11 @@
 
 ## Open questions
 - **Is a full but wrong entry "finished"?** We say yes: an entry is finished once every square has a letter. Suggesting it again would tell her that it's wrong before she asked. She finds out by asking why she's stuck.
-- **May a hint give letters away?** She asked for the hint, so it may. But a puzzle is refused if a clue or a hint spells out its own answer, whatever its case, accents or style of letter. Beyond that, what the words say, and whether each hint is stronger than the last, is up to the setter.
-- **May her record check an entry for free?** Today it does: `GET /record` counts right entries in unfinished puzzles too, so she can test a guess with it, and that isn't counted as help. It only ever judges letters that she has entered.
-- **Who is a setter?** Any member. Every member can solve every puzzle as soon as it's submitted.
+- **May a hint give letters away?** She asked for the hint, so it may. But a puzzle is refused if a clue or a hint spells out its own answer, whatever its case, accents or style of letter. Beyond that, what the words say, and whether each hint is stronger than the last, is up to the setter. So the title or another entry's clue may contain an answer. Refusing those would keep a word like THE out of every clue whenever it's in the grid.
+- **May her record check an entry for free?** Today it does: `GET /record` counts right entries in unfinished puzzles too, so she can test a guess with it, and that isn't counted as help. It only ever judges letters that she has entered, but 26 tries find a missing one. Asking why she's stuck is free too if nothing is wrong. The record could take her letters on trust until a puzzle is solved, but would then credit wrong entries in those that she gives up on.
+- **Which of two entries is blamed for a letter that they share?** We don't keep which one she wrote it in. If she has CAT right across and writes PIG down over its C, the tie goes to the across entry, and that one loses its credit. Keeping the entry with each letter would blame the one that she got wrong.
+- **Should a second nudge stay on the same clue?** Today it does, up to that clue's strongest hint. It could give another clue's gentlest hint first.
+- **Who is a setter?** Any member. Every member can solve every puzzle as soon as it's submitted. Anyone can join, a setter's quota holds up to 600 MB, and puzzles are never removed, so two accounts can fill a server of 1 GB for good. Then nobody can start a puzzle. Approving setters, or letting staff remove puzzles, would stop that.
 - **Can a puzzle be corrected or withdrawn?** No, since solvers' letters depend on it. It stays even if its setter leaves.
 
 ## What must always hold

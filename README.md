@@ -48,19 +48,19 @@ An entry has had help if she took a hint for it, was told that it's wrong, or ha
 
 A write that's sent again within a day under the same `Idempotency-Key` isn't done twice. It gets the first reply, or the puzzle as it is now if that reply was over 16 KiB. A member may use 10,000 keys a day, and then gets 429 for a new one.
 
-A grid is up to 25 by 25 capital letters, with `#` for a block, and is numbered as in a newspaper. Each run of two or more letters needs a clue and 1 to 5 hints, gentlest first, of up to 400 bytes each. Its type is `definition`, `fill_in_the_blank`, `trivia`, `pun`, `anagram`, `charade`, `container`, `deletion`, `hidden`, `homophone`, `reversal`, `double_definition`, `cryptic_definition` or `other`. A member may submit 200,000 clues and start 10,000 puzzles. All the data has to fit in memory.
+A grid is up to 25 by 25 capital letters, with `#` for a block, and is numbered as in a newspaper. Each run of two or more letters needs a clue and 1 to 5 hints, gentlest first, of up to 400 bytes each. Its type is `definition`, `fill_in_the_blank`, `trivia`, `pun`, `anagram`, `charade`, `container`, `deletion`, `hidden`, `homophone`, `reversal`, `double_definition`, `cryptic_definition` or `other`. A puzzle's JSON may be up to 2 MiB, counting its escapes. A member may submit 200,000 clues and start 10,000 puzzles. All the data has to fit in memory.
 
 ## What's proved, and what isn't
 
 **No letter is given away.**
 - Proved: only the reveal route reads a letter of the answers, and it reveals just the square that she named. The grid that she's shown has the puzzle's shape and her own letters.
 - Proved in src/secrecy.stet, refusals included: with other answers, a suggestion, a nudge or a hint would be the same. So would her view of the puzzle and the reply to writing or revealing, unless the square that she asked for differs or just one of the two is solved. "Why am I stuck", and what a puzzle adds to her record, depend on the answers only through which of her letters are right.
-- Proved: the suggestion and nudge routes check her letters only in other puzzles.
+- Proved: the suggestion and nudge routes check her letters only in other puzzles. Nothing checks them but her view of the puzzle, "why am I stuck", her record and the setter's report. She can still test a guess without that counting as help (NOTES.md).
 - Only tested: that the handlers send those replies and nothing more, and that a clue or a hint that spells out its own answer is refused. Nothing else is checked about what a setter's words give away, and nothing about how long a reply takes.
 
 **Hints come one level at a time.**
 - Proved for every route: a save adds at most one hint to an attempt, and takes none back.
-- Proved: a request for a hint is accepted exactly when that level exists and skips none. An entry shows just the hints that she has taken. A nudge is null exactly when no unfinished entry has a hint left.
+- Proved: a request for a hint is accepted exactly when that level exists and skips none. An entry shows just the hints that she has taken. A nudge is null exactly when no unfinished entry has a hint left. Otherwise it takes one hint, for the entry that it names.
 - Only tested: that a retried nudge doesn't take a second hint, and that nudges sent at once get one each.
 
 **A revealed square is never unaided.**
@@ -70,17 +70,18 @@ A grid is up to 25 by 25 capital letters, with `#` for a block, and is numbered 
 
 **A finished entry is never suggested.**
 - Proved: the entry in a suggestion or a nudge has an empty square, and no unfinished candidate scores higher. A suggestion is null exactly when every entry is finished. More filled crossings, more openings, or more successes in as many tries never lower a score.
-- Only tested: the score's exact weights, the counts that go into it, its ties, and which entries are the candidates.
+- Only tested: the score's exact weights, the counts and the record that go into it, its ties, and which entries are the candidates.
 
 **The entry that's blamed is the worst.**
-- Proved: one is named exactly when an entry has a wrong letter. It has one, no such entry blocks more, ties go as NOTES.md says, and it counts as help with that entry.
-- Only tested: the number in the reply's `blocks`.
+- Proved: one is named exactly when an entry has a wrong letter. It has one, no such entry blocks more, ties go as NOTES.md says, `blocks` is how many it blocks, and it counts as help with that entry.
+- Only tested: that it counts against no other entry.
 
 **Her letters are kept, and are hers.**
 - Proved for every route: only she changes her attempts, none is started without a letter or help, and a published puzzle never changes.
 - Proved: an attempt is only read for its solver, or for a report to its puzzle's setter. Writing letters to an entry's squares changes no others, puts each letter in its square unless that's revealed, and is refused only for contradicting a revealed letter.
-- Only tested: reading those letters from the request and saving the result, that a report shows no letters, and that letters survive crashes and requests that are sent at once.
+- Proved: loading finds the attempt that she saved, no move succeeds without calling the save, and the save stores any attempt that has changed.
+- Only tested: turning her letters into capitals, that the save is given the attempt that the move left, that a report shows no letters, and that letters survive crashes and requests that are sent at once.
 
-What's proved for every route is also checked at each save. The quotas, and that a puzzle belongs to the member who submitted it, are checked at each save but not proved.
+What's proved for every route is also checked at each save. The quotas, and that a puzzle belongs to the member who submitted it, are checked at each save but not proved. The limits on what's kept for retries are only tested.
 
 The proofs are about calls that don't panic, and they trust the library's store and sign-in. They start from a stored puzzle, so numbering a grid and finding its squares and crossings are only tested. For that and the rest, src/model.tests plays generated rides on generated grids, and compares the replies word for word with a plain model's.
