@@ -1,13 +1,9 @@
 # Notes
 
 ## Open questions
-- **Is a full but wrong entry "finished"?** We say yes: an entry is finished once every square has a letter. Suggesting it again would tell her that it's wrong before she asked. She finds out by asking why she's stuck.
-- **May a hint give letters away?** She asked for the hint, so it may. But a puzzle is refused if a clue or a hint spells out its own answer, whatever its case, accents or style of letter. Beyond that, what the words say, and whether each hint is stronger than the last, is up to the setter. So the title or another entry's clue may contain an answer. Refusing those would keep a word like THE out of every clue whenever it's in the grid.
 - **May her record check an entry for free?** Today it does: `GET /record` counts right entries in unfinished puzzles too, so she can test a guess with it, and that isn't counted as help. It only ever judges letters that she has entered, but 26 tries find a missing one. Asking why she's stuck is free too if nothing is wrong. The record could take her letters on trust until a puzzle is solved, but would then credit wrong entries in those that she gives up on.
 - **Which of two entries is blamed for a letter that they share?** We don't keep which one she wrote it in. If she has CAT right across and writes PIG down over its C, the tie goes to the across entry, and that one loses its credit. Keeping the entry with each letter would blame the one that she got wrong.
-- **Should a second nudge stay on the same clue?** Today it does, up to that clue's strongest hint. It could give another clue's gentlest hint first.
 - **Who is a setter?** Any member. Every member can solve every puzzle as soon as it's submitted. Anyone can join, a setter's quota holds up to 600 MB, and puzzles are never removed, so two accounts can fill a server of 1 GB for good. Then nobody can start a puzzle. Approving setters, or letting staff remove puzzles, would stop that.
-- **Can a puzzle be corrected or withdrawn?** No, since solvers' letters depend on it. It stays even if its setter leaves.
 
 ## What must always hold
 1. I'm never shown a letter that I haven't entered or asked to see.
@@ -18,6 +14,7 @@
 6. When I ask why I'm stuck, the entry I'm shown really is wrong, and no wrong entry blocks more.
 
 ## Other rules
+- An entry is finished once every square has a letter, even a wrong one.
 - A wrong entry is one that holds a wrong letter, finished or not. It blocks each entry that crosses it at a wrong letter, but an unfinished entry never blocks a finished one. A tie goes to the entry with the fewest empty squares.
 - Any other tie goes to the lowest number, with across before down.
 - Help is permanent, even if it came after she had the entry right. A hint counts only against its own entry.
@@ -25,6 +22,8 @@
 - In her record, an entry is tried once she has finished it or had help with it.
 - A suggestion uses her record from other puzzles, and the entries that she has finished in this one, which it takes to be right. So it never checks this grid for her. `GET /record` does count what's right in every puzzle.
 - A suggestion scores up to 500 for the share of the entry's squares that are filled crossings, 300 for her rate with its type, and 200 for the entries that it would give a letter to.
+- A hint's words are the setter's, and may give letters away. Nothing checks that each hint is stronger than the last. A puzzle is refused if a clue or a hint spells out its own answer, whatever its case, accents or style of letter. The title or another entry's clue may contain an answer.
 - A clue or a hint spells out its answer if whole words in a row make it up, as in "ice cream" or "C-A-T". They may stop at an apostrophe, as in "cat's", but can't start with the end of a contraction or a number, so "Dad's on" is fair for SON.
-- A nudge passes over entries that have no hints left.
+- A nudge passes over entries that have no hints left. A second nudge may stay on the same clue, up to its strongest hint.
+- A published puzzle can't be corrected or withdrawn, and stays even if its setter leaves.
 - A report counts those who have entered a letter or had help. It leaves out the setter, and members who have left.
