@@ -21,6 +21,10 @@ fn with_ring(scene: fn(TestClient, Str)) {
   with_server(() => scene(sign_up("ann"), publish(sign_up("sam"), samples.ring())))
 }
 
+fn with_monday(scene: fn(TestClient, Str)) {
+  with_server(() => scene(sign_up("ann"), publish(sign_up("sam"), samples.monday())))
+}
+
 test "an old session needs the password to delete the account" with scenarios {
   with_server(() => {
     ann = sign_up("ann")
@@ -209,6 +213,43 @@ test "a revealed square isn't credited in either direction" with scenarios {
     _ = fill_in(ann, publish(log_in("sam"), samples.clued(["OX"])), "1-across", "OX")
     expect ann.get("/record").json_at("types")
       == `[{"type":"definition","tried":5,"solved_unaided":3}]`
+  })
+}
+
+test "her record is the same for a right guess and a wrong one" with scenarios {
+  with_monday((ann, monday) => {
+    for guess in ["BAT", "RAT", "CAT"] {
+      _ = fill_in(ann, monday, "1-across", guess)
+      expect ann.get("/record").body
+        == `{"types":[{"type":"anagram","tried":1,"solved_unaided":1}]}`
+    }
+  })
+}
+
+test "her record credits a wrong guess until she's told of it, and a report never does"
+    with scenarios {
+  with_monday((ann, monday) => {
+    _ = fill_in(ann, monday, "1-across", "BAT")
+    report = log_in("sam").get("{monday}/report")
+    expect report.int_at("solvers") == 1 and report.int_at("clues.0.solved_unaided") == 0
+
+    told = ann.post("{monday}/stuck", "")
+    expect told.text_at("wrong_entry.entry") == "1-across" and told.int_at("blocks") == 1
+    uncredited = `[{"type":"anagram","tried":1,"solved_unaided":0}]`
+    expect ann.get("/record").json_at("types") == uncredited
+    _ = fill_in(ann, monday, "1-across", "CAT")
+    expect ann.get("/record").json_at("types") == uncredited
+  })
+}
+
+test "another puzzle's suggestion is the same for a right guess and a wrong one" with scenarios {
+  with_monday((ann, monday) => {
+    tuesday = publish(log_in("sam"), samples.tuesday())
+    _ = fill_in(ann, monday, "1-across", "BAT")
+    first = ann.get("{tuesday}/next")
+    expect first.text_at("suggestion.entry") == "1-across"
+    _ = fill_in(ann, monday, "1-across", "CAT")
+    expect ann.get("{tuesday}/next").body == first.body
   })
 }
 

@@ -24,6 +24,17 @@ pub fn ring() -> Submission { clued(["CAT", "O#U", "WEB"]) }
 
 pub fn ring_puzzle() -> Frozen<Puzzle> { Frozen.of(ring().to_puzzle("sam")) }
 
+// In each of these, 1-across is an anagram and 1-down is a definition.
+pub fn monday() -> Submission { with_anagram(["CAT", "O##", "W##"]) }
+
+pub fn tuesday() -> Submission { with_anagram(["DOG", "E##", "N##"]) }
+
+fn with_anagram(rows: Rows) -> Submission {
+  var sent = clued(rows)
+  sent.clues[0].clue_type = :anagram
+  sent
+}
+
 // Returns an attempt in which she has entered these rows' letters.
 pub fn attempt_of(puzzle: Puzzle, rows: [Str]) -> Attempt {
   var attempt = Attempt(puzzle)
