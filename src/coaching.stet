@@ -20,8 +20,10 @@ pub fn add_routes(edit router: http.Router<Text>) {
 }
 
 fn suggest(caller: SignedIn<Text>, request: Request, id: Str) -> Advice {
-  // Only other puzzles are checked, so the choice can't let on whether her letters here are right.
-  claim never uses Solution.confirms except [access.Viewer.record]
+  // The choice can't let on whether her letters are right, in any puzzle.
+  claim never uses Solution.confirms
+
+  // The move counts this puzzle itself.
   claim before access.Viewer.record(_, _, left_out) { left_out == id }
 
   // What she has finished is judged by her attempt at this puzzle.
@@ -38,8 +40,10 @@ fn suggest(caller: SignedIn<Text>, request: Request, id: Str) -> Advice {
 }
 
 pub fn nudge(caller: SignedIn<Text>, request: Request, id: Str) -> Response {
-  // Only other puzzles are checked, so the choice can't let on whether her letters here are right.
-  claim never uses Solution.confirms except [access.Viewer.record]
+  // The choice can't let on whether her letters are right, in any puzzle.
+  claim never uses Solution.confirms
+
+  // The move counts this puzzle itself.
   claim before access.Viewer.record(_, _, left_out) { left_out == id }
 
   // This may read years of puzzles, so it's kept out of the change, which other writers wait for.
@@ -91,6 +95,8 @@ TypeRecord is Json { clue_type as "type" }
 data RecordView is Json { types: List<TypeRecord> }
 
 fn show_record(caller: SignedIn<Text>, request: Request) -> RecordView {
+  claim never uses Solution.confirms
+
   record = database.read(request, state => access.viewer_for(caller).record(state))
   types = ClueType.all.map(clue_type => {
     tally = record.tally(clue_type)

@@ -58,12 +58,11 @@ claim never uses Solution.letter_at except [Attempt.reveal_square]
 claim never uses Attempt.reveal_square except [moves.reveal_square]
 claim never uses moves.reveal_square except [coaching.reveal_square]
 
-// Her letters are checked only for the setter's report, and for the replies that secrecy.stet has
-// proofs about. Anything that's added to this list needs a proof there.
+// Her letters are checked only to say that a puzzle is solved, when she asks why she's stuck, and
+// for the setter's report. Anything else that checked them would let her test a guess unasked.
 claim never uses Attempt.is_wrong_at except [
   views.of_puzzle,
   moves.ask_why,
-  access.Viewer.record,
   access.Viewer.report,
 ]
 

@@ -150,7 +150,5 @@ pub fn record_hides_answers(
   var first = copy record, second = copy record
   first.add(puzzle, attempt)
   second.add(twin, attempt)
-  proof_only(
-    not has_same_slips(attempt, puzzle, twin) or first.tally(clue_type) == second.tally(clue_type)
-  )
+  proof_only(first.tally(clue_type) == second.tally(clue_type))
 }

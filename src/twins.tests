@@ -4,7 +4,13 @@ import ./model { Step }
 import ./paper { Paper }
 import ./scenes { fill_in, show_square, sign_up, take_hint }
 
-pub type Twins { paper: Paper, secret: List<Int>, solvers: List<(TestClient, Text)> }
+// `other_path` is a further puzzle, which they share. Its advice draws on their records.
+pub type Twins {
+  paper: Paper,
+  secret: List<Int>,
+  solvers: List<(TestClient, Text)>,
+  other_path: Text,
+}
 
 // The second puzzle has a Q in each secret square, so the first mustn't have one.
 pub fn Twins.new(paper: Paper, secret: [Int]) -> Twins {
@@ -15,7 +21,8 @@ pub fn Twins.new(paper: Paper, secret: [Int]) -> Twins {
     (sign_up(name), "/puzzles/{sam.post("/puzzles", sent).text_at("id")}")
   })
 
-  Twins { paper, secret, solvers }
+  other_path = "/puzzles/{sam.post("/puzzles", paper.submission()).text_at("id")}"
+  Twins { paper, secret, solvers, other_path }
 }
 
 // Her right letters are the first puzzle's, so in a secret square they're wrong in the second.
@@ -37,14 +44,17 @@ pub fn Twins.play(self, step: Step) {
     :show(position) => if not @secret.any(square => word.squares.get(position - 1) == square) {
       @compare((solver, path) => show_square(solver, path, word.label, position))
     }
-    :nudge => @compare((solver, path) => solver.post("{path}/nudge", ""))
+    :nudge => {
+      @compare((solver, path) => solver.post("{path}/nudge", ""))
+      @compare((solver, _) => solver.post("{@other_path}/nudge", ""))
+    }
     :ask_why => if not @has_guessed_a_secret() {
       @compare((solver, path) => solver.post("{path}/stuck", ""))
-      @compare((solver, _) => solver.get("/record"))
     }
   }
 
   for route in ["", "/next", "/report"] { @compare((solver, path) => solver.get("{path}{route}")) }
+  for target in ["/record", "{@other_path}/next"] { @compare((solver, _) => solver.get(target)) }
 }
 
 fn Twins.has_guessed_a_secret(self) -> Bool {
