@@ -46,6 +46,8 @@ Then solve it:
 
 An entry has had help if she took a hint for it, was told that it's wrong, or had any of its squares revealed. Errors are `{"error": code, "message": text}`.
 
+Her record takes her letters on trust, so that she can't test a guess with it. It counts an entry as solved unaided once it's finished with no help. That credits a wrong entry until she's told of it. A solved puzzle's list and the setter's report credit only right entries.
+
 A write that's sent again within a day under the same `Idempotency-Key` isn't done twice. It gets the first reply, or the puzzle as it is now if that reply was over 16 KiB. A member may use 10,000 keys a day, and then gets 429 for a new one.
 
 A grid is up to 25 by 25 capital letters, with `#` for a block, and is numbered as in a newspaper. Each run of two or more letters needs a clue and 1 to 5 hints, gentlest first, of up to 400 bytes each. Its type is `definition`, `fill_in_the_blank`, `trivia`, `pun`, `anagram`, `charade`, `container`, `deletion`, `hidden`, `homophone`, `reversal`, `double_definition`, `cryptic_definition` or `other`. A puzzle's JSON may be up to 2 MiB, counting its escapes. A member may submit 200,000 clues and start 10,000 puzzles. All the data has to fit in memory.
@@ -54,8 +56,8 @@ A grid is up to 25 by 25 capital letters, with `#` for a block, and is numbered 
 
 **No letter is given away.**
 - Proved: only the reveal route reads a letter of the answers, and it reveals just the square that she named. The grid that she's shown has the puzzle's shape and her own letters.
-- Proved in src/secrecy.stet, refusals included: with other answers, a suggestion, a nudge or a hint would be the same. So would her view of the puzzle and the reply to writing or revealing, unless the square that she asked for differs or just one of the two is solved. "Why am I stuck", and what a puzzle adds to her record, depend on the answers only through which of her letters are right.
-- Proved: the suggestion and nudge routes check her letters only in other puzzles. Nothing checks them but her view of the puzzle, "why am I stuck", her record and the setter's report. She can still test a guess without that counting as help (NOTES.md).
+- Proved in src/secrecy.stet, refusals included: with other answers, a suggestion, a nudge, a hint or what a puzzle adds to her record would be the same. So would her view of the puzzle and the reply to writing or revealing, unless the square that she asked for differs or just one of the two is solved. "Why am I stuck" depends on the answers only through which of her letters are right.
+- Proved: her record, suggestions and nudges never check her letters, in any puzzle. Nothing checks them but her view of the puzzle, "why am I stuck" and the setter's report.
 - Only tested: that the handlers send those replies and nothing more, and that a clue or a hint that spells out its own answer is refused. Nothing else is checked about what a setter's words give away, and nothing about how long a reply takes.
 
 **Hints come one level at a time.**
@@ -65,7 +67,7 @@ A grid is up to 25 by 25 capital letters, with `#` for a block, and is numbered 
 
 **A revealed square is never unaided.**
 - Proved for every route: a revealed square stays revealed, being told that an entry is wrong stays too, and an attempt is deleted only once its solver has left.
-- Proved: an entry is unaided exactly when every square has the right letter, entered and not revealed, and she had no hint for it and wasn't told that it's wrong. Just those entries are listed in a solved puzzle, or credited when an attempt is added to a record or a report.
+- Proved: an entry is unaided exactly when every square has the right letter, entered and not revealed, and she had no hint for it and wasn't told that it's wrong. Just those entries are listed in a solved puzzle, or credited when an attempt is added to a report. Adding one to her record credits the same entries, and those that fall short only by a wrong letter.
 - Only tested: finding the attempts to add up, and the report's counts of help.
 
 **A finished entry is never suggested.**

@@ -216,6 +216,13 @@ pub spec fn Attempt.has_tried(self, entry: Entry) -> Bool {
     or @was_told_wrong(entry)
 }
 
+// She entered every letter herself, right or wrong, and had no help.
+pub spec fn Attempt.is_own_guess(self, entry: Entry) -> Bool {
+  @hint_level(entry.label) == 0
+    and not @was_told_wrong(entry)
+    and every square in entry.squares { @marks.get(square) is some(:entered(_)) }
+}
+
 // She entered every letter herself, and it's the right one. So a revealed square rules out any
 // entry that passes through it.
 pub spec fn Attempt.is_own_work(self, puzzle: Puzzle, entry: Entry) -> Bool {

@@ -8,7 +8,8 @@
 //   `State.rules` keeps the square revealed.
 // - Help that she has had is forgotten, or a report counts someone who never started. `State.rules`
 //   rules out both.
-// - A suggestion lets on whether her letters are right. Its handler claims not to check them.
+// - Her record, a suggestion or a nudge lets on whether her letters are right. A claim below lists
+//   all that may check them.
 // - A finished entry is suggested. `moves.advice` can't be given one.
 // - Someone else sees or changes her letters. access.stet and `State.rules` refuse that.
 // - She's told that a right entry is wrong. `blockers.worst` claims that she isn't.
@@ -60,11 +61,7 @@ claim never uses moves.reveal_square except [coaching.reveal_square]
 
 // Her letters are checked only to say that a puzzle is solved, when she asks why she's stuck, and
 // for the setter's report. Anything else that checked them would let her test a guess unasked.
-claim never uses Attempt.is_wrong_at except [
-  views.of_puzzle,
-  moves.ask_why,
-  access.Viewer.report,
-]
+claim never uses Attempt.is_wrong_at except [views.of_puzzle, moves.ask_why, access.Viewer.report]
 
 claim never uses moves.ask_why except [coaching.explain_stuck]
 

@@ -286,8 +286,9 @@ test "her record shapes the suggestion, from this puzzle and from earlier ones" 
   })
 }
 
-test "a nudge takes her letters on trust, but checks those in other puzzles" with scenarios {
-  letters = each("OX", "XO")
+test "a nudge takes her letters on trust, in any puzzle, until she's told otherwise"
+    with scenarios {
+  (letters, asks_why) = (each("OX", "XO"), each(false, true))
   with_server(() => {
     var sent = samples.clued(["OX#GO#UP#IN"])
     for at in [0, 2] { sent.clues[at].clue_type = :anagram }
@@ -299,8 +300,9 @@ test "a nudge takes her letters on trust, but checks those in other puzzles" wit
 
     // With a hint for each type, only her anagram on Monday can tell them apart.
     _ = take_hint(ann, monday, "4-across", 1)
+    if asks_why { _ = ann.post("{monday}/stuck", "") }
     expect ann.post("{tuesday}/nudge", "").text_at("suggestion.entry")
-      == if letters == "OX" { "1-across" } else { "2-across" }
+      == if asks_why and letters == "XO" { "2-across" } else { "1-across" }
   })
 }
 

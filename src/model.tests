@@ -169,7 +169,7 @@ fn tally(sheets: [Sheet], clue_type: Str) -> Tally {
   for sheet in sheets {
     words = sheet.paper.words.filter(word => word.clue_type == clue_type)
     total.tried += words.count(word => sheet.is_full(word) or sheet.was_helped(word))
-    total.solved_unaided += words.count(word => sheet.is_own_work(word))
+    total.solved_unaided += words.count(word => sheet.is_full(word) and not sheet.was_helped(word))
   }
 
   total

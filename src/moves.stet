@@ -93,7 +93,7 @@ pub fn suggest(puzzle: Puzzle, attempt: Attempt, take record: Record) -> Advice 
   claim any suggestions.best(_, _, _) returned best { result.label() == best?.label }
   claim (result.suggestion is none) == puzzle.entries.all(entry => attempt.has_finished(entry))
 
-  record.add_unchecked(puzzle, attempt)
+  record.add_finished(puzzle, attempt)
   advice(puzzle, attempt, record, suggestions.best(puzzle.entries, attempt, record))
 }
 
@@ -116,7 +116,7 @@ pub fn nudge(puzzle: Puzzle, edit attempt: Attempt, take record: Record) -> Advi
     sent.entry.value.hints.size == attempt.hint_level(sent.entry.value.entry)
   }
 
-  record.add_unchecked(puzzle, attempt)
+  record.add_finished(puzzle, attempt)
   with_hints = puzzle.entries.filter(entry => attempt.has_hint_left(entry))
   chosen = suggestions.best(with_hints, attempt, record)
   if chosen is some(entry) { attempt.take_next_hint(entry) }

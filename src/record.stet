@@ -1,5 +1,6 @@
 // How a solver has done with each type of clue. It's worked out from her attempts whenever it's
-// needed, so a later hint or reveal can't leave it stale.
+// needed, so a later hint or reveal can't leave it stale. Her letters are taken on trust, or she
+// could test a guess with it.
 import ./attempt { Attempt }
 import ./puzzle { ClueType, Entry, Puzzle }
 import ./solution { Solution }
@@ -14,17 +15,15 @@ pub fn Record.tally(self, clue_type: ClueType) -> Tally { @tallies.get(clue_type
 
 // She has tried an entry once she has finished it or had help with it.
 pub fn Record.add(edit self, puzzle: Puzzle, attempt: Attempt) {
-  claim every clue_type: ClueType {
-    @adds_up(old self, clue_type, puzzle.entries, puzzle, attempt)
-  }
+  claim every clue_type: ClueType { @adds_up(old self, clue_type, puzzle.entries, attempt) }
 
   for done, entry in puzzle.entries {
     invariant every clue_type: ClueType {
-      @adds_up(old self, clue_type, puzzle.entries[..done], puzzle, attempt)
+      @adds_up(old self, clue_type, puzzle.entries[..done], attempt)
     }
 
     if attempt.has_finished(entry) or attempt.had_help(entry) {
-      @count(entry.clue_type, attempt.solved_unaided(puzzle, entry))
+      @count(entry.clue_type, not attempt.had_help(entry))
     }
   }
 }
@@ -34,7 +33,6 @@ spec fn Record.adds_up(
   earlier: Record,
   clue_type: ClueType,
   entries: [Entry],
-  puzzle: Puzzle,
   attempt: Attempt,
 ) -> Bool {
   (was, now) = (earlier.tally(clue_type), @tally(clue_type))
@@ -42,14 +40,12 @@ spec fn Record.adds_up(
       == was.tried
         + entries.count(entry => entry.clue_type == clue_type and attempt.has_tried(entry))
     and now.solved_unaided
-      == was.solved_unaided + entries.count(
-        entry => entry.clue_type == clue_type and attempt.is_own_work(puzzle, entry)
-      )
+      == was.solved_unaided
+        + entries.count(entry => entry.clue_type == clue_type and attempt.is_own_guess(entry))
 }
 
-// Counts the entries that she has finished, taking her letters on trust. This is for the puzzle in
-// hand, where a suggestion mustn't let on which of them are right.
-pub fn Record.add_unchecked(edit self, puzzle: Puzzle, attempt: Attempt) {
+// This is for the puzzle in hand, where an entry that she's still working on doesn't count yet.
+pub fn Record.add_finished(edit self, puzzle: Puzzle, attempt: Attempt) {
   claim never uses Solution.confirms
 
   for entry in puzzle.entries {

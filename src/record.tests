@@ -6,13 +6,13 @@ fn counted(puzzle: Puzzle, attempt: Attempt, clue_type: ClueType = :definition) 
   "{record.tally(clue_type).solved_unaided} of {record.tally(clue_type).tried}"
 }
 
-test "each type has its own tally, in which a wrong entry is tried but not solved" {
+test "each type has its own tally, in which a wrong entry is taken on trust" {
   var sent = ring()
   sent.clues[0].clue_type = :anagram
   puzzle = sent.to_puzzle("sam")
   attempt = attempt_of(puzzle, ["CAT", ".#.", "WET"])
   expect counted(puzzle, attempt, :anagram) == "1 of 1"
-  expect counted(puzzle, attempt, :definition) == "0 of 1"
+  expect counted(puzzle, attempt, :definition) == "1 of 1"
   expect counted(puzzle, attempt, :pun) == "0 of 0"
 }
 

@@ -46,7 +46,9 @@ test "she's led toward a type that she's good at, and away from one that she isn
   earlier.clues[0].clue_type = :anagram
   yesterday = earlier.to_puzzle("sam")
   good.add(yesterday, attempt_of(yesterday, ["OX"]))
-  poor.add(yesterday, attempt_of(yesterday, ["XO"]))
+  var missed = attempt_of(yesterday, ["XO"])
+  missed.tell_wrong(yesterday.entries[0])
+  poor.add(yesterday, missed)
 
   today.clues[3].clue_type = :anagram
   expect suggested(today.to_puzzle("sam"), [], good) == "3-across"
