@@ -203,6 +203,35 @@ test "she's told which entry is wrong, but not what it should be" with scenarios
   })
 }
 
+// Asks why she's stuck, once she has written these entries in order.
+fn blamed_after(solver: TestClient, path: Str, written: [(Str, Str)]) -> Text {
+  for (entry, letters) in written { expect fill_in(solver, path, entry, letters).status() == 200 }
+  told = solver.post("{path}/stuck", "")
+  "{told.text_at("wrong_entry.entry")} blocks {told.int_at("blocks")}"
+}
+
+test "the blame goes to the wrong word, and not to the right one that it overwrote" with scenarios {
+  with_monday((ann, monday) => {
+    expect blamed_after(ann, monday, [("1-across", "CAT"), ("1-down", "PIG")]) == "1-down blocks 1"
+    mended = fill_in(ann, monday, "1-down", "COW")
+    expect mended.json_at("solved") == "true" and mended.json_at("solved_unaided") == `["1-across"]`
+  })
+}
+
+test "if only their shared letter is wrong, the blame goes to the first entry" with scenarios {
+  with_monday((ann, monday) => {
+    expect blamed_after(ann, monday, [("1-across", "CAT"), ("1-down", "BOW")])
+      == "1-across blocks 1"
+  })
+}
+
+test "the blame goes by what's blocked before it goes by wrong letters" with scenarios {
+  with_server(() => {
+    (ann, path) = (sign_up("ann"), publish(sign_up("sam"), samples.clued(["CAT", "O#O", "W#P"])))
+    expect blamed_after(ann, path, [("1-across", "BAT"), ("2-down", "TIN")]) == "1-across blocks 1"
+  })
+}
+
 test "a revealed square isn't credited in either direction" with scenarios {
   with_ring((ann, path) => {
     expect ann.get("/record").json_at("types") == "[]"
