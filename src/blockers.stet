@@ -29,14 +29,27 @@ pub spec fn is_worst(puzzle: Puzzle, attempt: Attempt, at: Int) -> Bool {
     and every rival_at, rival in puzzle.entries {
       lead = blocks(puzzle, attempt, entry) - blocks(puzzle, attempt, rival)
       fewer_gaps = gaps(attempt, rival) - gaps(attempt, entry)
+      more_slips = slips(puzzle, attempt, entry) - slips(puzzle, attempt, rival)
       if attempt.has_slip(puzzle, rival) {
-        if lead != 0 { lead > 0 } else if fewer_gaps != 0 { fewer_gaps > 0 } else { at <= rival_at }
+        if lead != 0 {
+          lead > 0
+        } else if fewer_gaps != 0 {
+          fewer_gaps > 0
+        } else if more_slips != 0 {
+          more_slips > 0
+        } else {
+          at <= rival_at
+        }
       }
     }
 }
 
 spec fn gaps(attempt: Attempt, entry: Entry) -> Int {
   entry.squares.count(square => attempt.is_gap(square))
+}
+
+spec fn slips(puzzle: Puzzle, attempt: Attempt, entry: Entry) -> Int {
+  entry.squares.count(square => attempt.is_slip(puzzle, square))
 }
 
 fn empty_squares(attempt: Attempt, entry: Entry) -> Int {

@@ -129,7 +129,8 @@ fn nudge(edit sheet: Sheet, other: Sheet, solver: TestClient, path: Str) {
 fn ask_why(edit sheet: Sheet, solver: TestClient, path: Str) {
   reply = solver.post("{path}/stuck", "")
   wrong = sheet.paper.words.filter(word => word.squares.any(square => sheet.is_wrong(square)))
-  [worst, ..] = wrong.sorted_by(word => (-sheet.blocks(word), sheet.gaps(word))) else {
+  ranked = wrong.sorted_by(word => (-sheet.blocks(word), sheet.gaps(word), -sheet.mistakes(word)))
+  [worst, ..] = ranked else {
     expect reply.body == `{"wrong_entry":null,"blocks":0}`
     return
   }

@@ -26,6 +26,8 @@ pub fn Sheet.is_full(self, word: Word) -> Bool { @gaps(word) == 0 }
 
 pub fn Sheet.is_wrong(self, square: Int) -> Bool { @letters[square] == 'Z' }
 
+pub fn Sheet.mistakes(self, word: Word) -> Int { word.squares.count(square => @is_wrong(square)) }
+
 pub fn Sheet.has_shown(self, word: Word) -> Bool { word.squares.any(square => @shown.has(square)) }
 
 pub fn Sheet.was_helped(self, word: Word) -> Bool {
