@@ -1,7 +1,6 @@
 # Notes
 
 ## Open questions
-- **Which of two entries is blamed for a letter that they share?** We don't keep which one she wrote it in. If she has CAT right across and writes PIG down over its C, the tie goes to the across entry, and that one loses its credit. Keeping the entry with each letter would blame the one that she got wrong.
 - **Who is a setter?** Any member. Every member can solve every puzzle as soon as it's submitted. Anyone can join, a setter's quota holds up to 600 MB, and puzzles are never removed, so two accounts can fill a server of 1 GB for good. Then nobody can start a puzzle. Approving setters, or letting staff remove puzzles, would stop that.
 
 ## What must always hold
@@ -10,19 +9,19 @@
 3. A square that I had revealed never counts as solved unaided, across or down.
 4. I'm never told to try an entry that I've finished.
 5. My letters are there on my next ride, and nobody else can see or change them.
-6. When I ask why I'm stuck, the entry I'm shown really is wrong, and no wrong entry blocks more.
+6. When I ask why I'm stuck, the entry I'm shown really is wrong, and no other wrong entry comes before it in the order below.
 7. My record, my suggestions and my nudges never let on whether my letters are right, in any puzzle.
 
 ## Other rules
 - An entry is finished once every square has a letter, even a wrong one.
-- A wrong entry is one that holds a wrong letter, finished or not. It blocks each entry that crosses it at a wrong letter, but an unfinished entry never blocks a finished one. A tie goes to the entry with the fewest empty squares.
-- Any other tie goes to the lowest number, with across before down.
+- A wrong entry is one that holds a wrong letter, finished or not. It blocks each entry that crosses it at a wrong letter, but an unfinished entry never blocks a finished one.
+- She's shown the wrong entry that blocks the most. A tie goes to the fewest empty squares, then to the most wrong letters, and then to the lowest number, with across before down. She isn't told how many letters are wrong.
 - Help is permanent, even if it came after she had the entry right. A hint counts only against its own entry.
 - Erasing an entry erases its crossing letters too, but leaves revealed ones. Writing another letter over a revealed one gets 409, and none of that entry is saved.
 - In her record, an entry is tried once she has finished it or had help with it.
 - A suggestion uses her record from other puzzles, and just the entries that she has finished in this one.
 - Asking why she's stuck costs nothing when nothing is wrong.
-- A suggestion scores up to 500 for the share of the entry's squares that are filled crossings, 300 for her rate with its type, and 200 for the entries that it would give a letter to.
+- A suggestion scores up to 500 for the share of the entry's squares that are filled crossings, 300 for her rate with its type, and 200 for the entries that it would give a letter to. A tie goes to the lowest number, with across before down.
 - A hint's words are the setter's, and may give letters away. Nothing checks that each hint is stronger than the last. A puzzle is refused if a clue or a hint spells out its own answer, whatever its case, accents or style of letter. The title or another entry's clue may contain an answer.
 - A clue or a hint spells out its answer if whole words in a row make it up, as in "ice cream" or "C-A-T". They may stop at an apostrophe, as in "cat's", but can't start with the end of a contraction or a number, so "Dad's on" is fair for SON.
 - A nudge passes over entries that have no hints left. A second nudge may stay on the same clue, up to its strongest hint.

@@ -48,6 +48,8 @@ An entry has had help if she took a hint for it, was told that it's wrong, or ha
 
 Her record takes her letters on trust, so that she can't test a guess with it. It counts an entry as solved unaided once it's finished with no help. That credits a wrong entry until she's told of it. A solved puzzle's list and the setter's report credit only right entries.
 
+"Why am I stuck" names the wrong entry that blocks the most. A tie goes to the fewest empty squares, then to the most wrong letters, and then to the lowest number, across before down. Where a shared letter is the only wrong one in both entries, that's a guess. With CAT right across and then BOW for COW down, it names the across entry, which loses its credit.
+
 A write that's sent again within a day under the same `Idempotency-Key` isn't done twice. It gets the first reply, or the puzzle as it is now if that reply was over 16 KiB. A member may use 10,000 keys a day, and then gets 429 for a new one.
 
 A grid is up to 25 by 25 capital letters, with `#` for a block, and is numbered as in a newspaper. Each run of two or more letters needs a clue and 1 to 5 hints, gentlest first, of up to 400 bytes each. Its type is `definition`, `fill_in_the_blank`, `trivia`, `pun`, `anagram`, `charade`, `container`, `deletion`, `hidden`, `homophone`, `reversal`, `double_definition`, `cryptic_definition` or `other`. A puzzle's JSON may be up to 2 MiB, counting its escapes. A member may submit 200,000 clues and start 10,000 puzzles. All the data has to fit in memory.
@@ -76,7 +78,7 @@ A grid is up to 25 by 25 capital letters, with `#` for a block, and is numbered 
 
 **The entry that's blamed is the worst.**
 - Proved: one is named exactly when an entry has a wrong letter. It has one, no such entry blocks more, ties go as NOTES.md says, `blocks` is how many it blocks, and it counts as help with that entry.
-- Only tested: that it counts against no other entry.
+- Only tested: that it counts against no other entry, and that if she writes one whole entry wrong and the rest right, that's the one named, unless its only wrong letter is shared.
 
 **Her letters are kept, and are hers.**
 - Proved for every route: only she changes her attempts, none is started without a letter or help, and a published puzzle never changes.

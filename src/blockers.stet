@@ -58,8 +58,14 @@ fn empty_squares(attempt: Attempt, entry: Entry) -> Int {
   entry.squares.count(square => not attempt.is_filled(square))
 }
 
-// A tie goes to the entry with the fewest empty squares, which is the likeliest to be one that she
-// wrote, and then to the first.
+fn wrong_letters(puzzle: Puzzle, attempt: Attempt, entry: Entry) -> Int {
+  claim result == slips(puzzle, attempt, entry)
+
+  entry.squares.count(square => attempt.is_wrong_at(puzzle, square))
+}
+
+// A tie goes to the entry with the fewest empty squares and then the most wrong letters, which is
+// the likeliest to be one that she wrote. After that it goes to the first.
 pub fn worst(puzzle: Puzzle, attempt: Attempt) -> Entry? {
   claim (result is none) == puzzle.entries.all(entry => not attempt.has_mistake(puzzle, entry))
   claim if result is some(found) {
@@ -88,6 +94,10 @@ pub fn worst(puzzle: Puzzle, attempt: Attempt) -> Entry? {
   }
 
   puzzle.entries.filter(entry => attempt.has_mistake(puzzle, entry)).min_by(entry => {
-    (-blocked_by(puzzle, attempt, entry), empty_squares(attempt, entry))
+    (
+      -blocked_by(puzzle, attempt, entry),
+      empty_squares(attempt, entry),
+      -wrong_letters(puzzle, attempt, entry),
+    )
   })
 }

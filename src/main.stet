@@ -12,7 +12,8 @@
 //   all that may check them.
 // - A finished entry is suggested. `moves.advice` can't be given one.
 // - Someone else sees or changes her letters. access.stet and `State.rules` refuse that.
-// - She's told that a right entry is wrong. `blockers.worst` claims that she isn't.
+// - She's told that a right entry is wrong, or is shown a wrong one ahead of a worse one.
+//   `blockers.worst` claims that she isn't.
 // - A member fills the store with the replies that are kept for retries. `main` limits their size
 //   and their number.
 

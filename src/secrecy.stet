@@ -5,6 +5,7 @@
 // function in moves.stet needs one too.
 import error
 import ./attempt { Attempt }
+import ./blockers
 import ./moves
 import ./puzzle { ClueType, Entry, Puzzle }
 import ./record { Record }
@@ -132,9 +133,28 @@ pub fn explanation_hides_answers(
   claim result
 
   twin = Puzzle { ..puzzle, solution }
+  proof same_slips_have_same_worst(puzzle, solution, attempt)
   first = outcome(attempt, own => moves.ask_why(puzzle, edit own))
   second = outcome(attempt, own => moves.ask_why(twin, edit own))
+  prove if has_same_slips(attempt, puzzle, twin) {
+    identical(blockers.worst(puzzle, attempt), blockers.worst(twin, attempt))
+  }
+
   proof_only(not has_same_slips(attempt, puzzle, twin) or identical(first, second))
+}
+
+// The order of blame leaves no ties, and is the same in both puzzles.
+proof fn same_slips_have_same_worst(puzzle: Puzzle, solution: Solution, attempt: Attempt) {
+  spec twin = Puzzle { ..puzzle, solution }
+  claim if has_same_slips(attempt, puzzle, twin) {
+    every at in 0..puzzle.entries.size {
+      every twin_at in 0..puzzle.entries.size {
+        if blockers.is_worst(puzzle, attempt, at) and blockers.is_worst(twin, attempt, twin_at) {
+          at == twin_at
+        }
+      }
+    }
+  }
 }
 
 pub fn record_hides_answers(
