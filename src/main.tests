@@ -635,3 +635,35 @@ test "a late retry doesn't put her old letters back in a large puzzle" with scen
     expect ann.get(path).body == latest.body
   })
 }
+
+const setter_key = "sixteen-letters!"
+
+test "once there's a setter key, publishing needs it, and earlier puzzles don't" with scenarios {
+  with_monday((ann, monday) => {
+    start(["SETTER_KEY={setter_key}"])
+    (sam, tuesday) = (log_in("sam"), json.encode(samples.tuesday()))
+    for client in [sam, sam.with_header("Setter-Key", "sixteen-letters")] {
+      refused = client.post("/puzzles", tuesday)
+      expect refused.status() == 403 and refused.text_at("error") == "setter_key"
+    }
+
+    listed = ann.get("/puzzles")
+    expect listed.int_at("puzzles.size") == 1 and monday.ends_with(listed.text_at("puzzles.0.id"))
+    expect fill_in(ann, monday, "1-across", "CAT").status() == 200
+    expect sam.get("{monday}/report").int_at("solvers") == 1
+
+    expect sam.with_header("Setter-Key", setter_key).post("/puzzles", tuesday).status() == 201
+    expect anonymous().with_header("Setter-Key", setter_key).post("/puzzles", tuesday).status()
+      == 401
+  })
+}
+
+test "a setter key of under 16 bytes stops the server from starting" with scenarios {
+  short = each("fifteen-letters", "")
+  scenarios.run(main, autostart: false, () => {
+    server = scenarios.start_command("SETTER_KEY={short}")
+    expect server.wait_for_exit(1m) == 2
+    expect server.stdout() == "" and server.stderr().contains("SETTER_KEY")
+    expect not server.stderr().contains("fifteen")
+  })
+}
