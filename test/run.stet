@@ -14,13 +14,30 @@ Clue is Json { clue_type as "type" }
 data Puzzle is Json { title: Text, grid: List<Row>, clues: List<Clue> }
 data Published is Json { id: Text }
 
-// Starts the server, and waits until it says that it's ready.
-fn start() -> exec.Child {
+fn launch(variables: List<exec.EnvVar>) -> exec.Child {
   program = settings.program("PROGRAM") else panic("PROGRAM isn't set")
-  options = exec.Start { output: :pipe, error: :inherit, overrides: exec.any_environment() }
+  options = exec.Start {
+    output: :pipe,
+    error: :inherit,
+    settings: variables,
+    overrides: exec.any_environment(),
+  }
+
   :started(server) = exec.start(program, options) else panic("the server didn't start")
+  server
+}
+
+// Starts the server, and waits until it says that it's ready.
+fn start(variables: List<exec.EnvVar> = []) -> exec.Child {
+  server = launch(variables)
   if Exec.stream(server, :output)?.next() is none { panic("the server didn't start") }
   server
+}
+
+fn check_empty_key() {
+  server = launch([exec.EnvVar { name: "SETTER_KEY", value: "" }])
+  if Exec.stream(server, :output)?.next() is not none { panic("it started with an empty key") }
+  if exec.wait_for_end(server) is not :exited(2) { panic("an empty key wasn't refused") }
 }
 
 // Returns a full-sized grid of two-letter entries, each with as much text as is allowed. The text
@@ -64,8 +81,14 @@ fn main() {
 
   saved = api.get("/puzzles/{id}").body
   _ = exec.stop(server, :kill, 0s)
-  server = start()
+  check_empty_key()
+  server = start([exec.EnvVar { name: "SETTER_KEY", value: "sixteen-letters!" }])
   if api.get("/puzzles/{id}").body != saved { panic("her letters are lost") }
+
+  again = web.Request { method: "POST", body: :json(json.encode(sent)) }
+  if api.send("/puzzles", again).status() != 403 { panic("a puzzle with no key wasn't refused") }
+  api.headers.push(("Setter-Key", "sixteen-letters!"))
+  _ = api.request("/puzzles", again)
 
   // On Windows, :term is a kill.
   stopped = exec.stop(server, :term, 10s)
