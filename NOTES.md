@@ -1,7 +1,7 @@
 # Notes
 
 ## Open questions
-- **Who is a setter?** Any member. Every member can solve every puzzle as soon as it's submitted. Anyone can join, a setter's quota holds up to 600 MB, and puzzles are never removed, so two accounts can fill a server of 1 GB for good. Then nobody can start a puzzle. Approving setters, or letting staff remove puzzles, would stop that.
+None.
 
 ## What must always hold
 1. I'm never shown a letter that I haven't entered or asked to see.
@@ -11,6 +11,8 @@
 5. My letters are there on my next ride, and nobody else can see or change them.
 6. When I ask why I'm stuck, the entry I'm shown really is wrong, and no other wrong entry comes before it in the order below.
 7. My record, my suggestions and my nudges never let on whether my letters are right, in any puzzle.
+8. With a setter key set, nobody publishes without it.
+9. The setter key never appears in a reply, a log or the stored data.
 
 ## Other rules
 - An entry is finished once every square has a letter, even a wrong one.
@@ -27,3 +29,4 @@
 - A nudge passes over entries that have no hints left. A second nudge may stay on the same clue, up to its strongest hint.
 - A published puzzle can't be corrected or withdrawn, and stays even if its setter leaves.
 - A report counts those who have entered a letter or had help. It leaves out the setter, and members who have left.
+- The setter key is checked after the token and before the puzzle, so a bad puzzle without it gets 403. A retry under an `Idempotency-Key` needs it too. A `Setter-Key` header that's sent twice is a wrong key.

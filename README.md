@@ -27,12 +27,14 @@ Then solve it:
     api /puzzles/$ID/next
     api /puzzles/$ID/stuck -X POST
 
+**Set `SETTER_KEY` before you open the service to the public.** Without it, anyone can join and fill the server with puzzles, which can't be removed. With it, `POST /puzzles` also needs a `Setter-Key` header with exactly that value, and otherwise gets 403 `setter_key`. No other route needs it. The server won't start if it's under 16 bytes, even empty. Make it random, as with `openssl rand -hex 16`. A header can't carry a line break, or a space at either end, so a key with one lets nobody publish.
+
 ## Routes
 
 | Route | What it does |
 |-|-|
 | `POST /join`, `POST /login`, `POST /logout`, `DELETE /me` | Accounts. The routes below need a token |
-| `POST /puzzles` | Publishes a puzzle |
+| `POST /puzzles` | Publishes a puzzle. It needs a `Setter-Key` header if `SETTER_KEY` is set |
 | `GET /puzzles?limit=&from=` | Lists puzzles, newest first. Pass a page's `next` as `from` |
 | `GET /puzzles/:id` | The clues, her letters and the hints that she has taken. Once it's `solved`, it lists the entries `solved_unaided` |
 | `PUT /puzzles/:id/entries/:entry` | Saves `letters`, one for each square, with `.` for an empty one |
@@ -85,6 +87,10 @@ A grid is up to 25 by 25 capital letters, with `#` for a block, and is numbered 
 - Proved: an attempt is only read for its solver, or for a report to its puzzle's setter. Writing letters to an entry's squares changes no others, puts each letter in its square unless that's revealed, and is refused only for contradicting a revealed letter.
 - Proved: loading finds the attempt that she saved, no move succeeds without calling the save, and the save stores any attempt that has changed.
 - Only tested: turning her letters into capitals, that the save is given the attempt that the move left, that a report shows no letters, and that letters survive crashes and requests that are sent at once.
+
+**Nobody publishes without the setter key.**
+- Proved: once the server has a key, a value is accepted exactly when it's that key, and a member is let in to publish only after one was accepted. Code outside src/state.stet that adds a puzzle without that check doesn't compile.
+- Only tested: reading the setting and the header, refusing a short key, and that the key is never in a reply, a log or the stored data.
 
 What's proved for every route is also checked at each save. The quotas, and that a puzzle belongs to the member who submitted it, are checked at each save but not proved. The limits on what's kept for retries are only tested.
 

@@ -8,3 +8,4 @@ limits src/main.stet
   may edit ($DATA or data) including $MORE_DATA
   // A route that skipped the proof of `State.rules` would only be checked as it runs.
   nobody may use saved_state.Tx.skip_proof
+  only src/setter_key may use settings.Secret.expose

@@ -1,12 +1,38 @@
-// Who may see what. Every member may solve any puzzle, but an attempt is its solver's alone.
+// Who may publish, and who may see what. Every member may solve any puzzle, but an attempt is its
+// solver's alone.
 import error
+import settings
 import server/http
 import server/private_rows { Private, Reader }
 import server/saved_state { Tx }
+import server/verbs
 import ./attempt { Attempt }
 import ./record { Record }
 import ./report { Report }
+import ./setter_key { SetterKey }
 import ./state { State }
+
+// A member who may publish.
+pub check Setter { pub readonly member: http.SignedIn<Text> }
+
+pub data Asked { request: http.Request }
+
+// This runs before the puzzle is read, and for a retry too.
+pub Setter is verbs.Caller<Text> {
+  checks = ["setter_key"]
+
+  fn admit(take by: http.SignedIn<Text>, given: Asked, edit _tx: verbs.NoDatabase) -> Setter {
+    claim succeeds == SetterKey.admits returned true
+
+    // A header that can't be read, as when it's sent twice, is no key.
+    sent = given.request.header_bytes("setter-key") catch error.Error { status: 400, .. } { none }
+    if not settings.Given<SetterKey>.get().admits(sent) {
+      fail error.forbidden("publishing needs the right Setter-Key header", code: "setter_key")
+    }
+
+    Setter { member: by }
+  }
+}
 
 // Who is asking. The field is private, so that handlers can't read a row themselves.
 pub check Viewer { reader: Reader }

@@ -16,6 +16,8 @@
 //   `blockers.worst` claims that she isn't.
 // - A member fills the store with the replies that are kept for retries. `main` limits their size
 //   and their number.
+// - Someone publishes without the setter key. `State.publish` needs an `access.Setter`.
+// - The setter key is sent, logged or stored. package.stet lets only setter_key.stet read it.
 
 import cores
 import settings
@@ -33,6 +35,7 @@ import ./coaching
 import ./hints { Hints }
 import ./moves
 import ./secrecy
+import ./setter_key { SetterKey }
 import ./setting
 import ./solution { Solution }
 import ./solving
@@ -85,11 +88,13 @@ fn sign_in(request: http.SignInRequest) -> auth.SignIn<Text> {
   members.identify_caller(request, database.members())
 }
 
-// HOSTS lists the names that the server answers to, and DATA is the folder for its data.
+// HOSTS lists the names that the server answers to, and DATA is the folder for its data. If
+// SETTER_KEY is set, a member needs it to publish.
 fn main() {
   system.private_file_modes()  // so that this machine's other users can't read what it saves
   host = settings.host("HOST") else "127.0.0.1"
   port = settings.port("PORT") else 8080
+  key = SetterKey.from_settings()
 
   http_config = http.Config {
     max_body: 65_536,
@@ -100,7 +105,7 @@ fn main() {
   // Check the settings first, since opening the data may upgrade it, and that can't be undone.
   http_config.validate(host)
   store_options = saved_state.Options { max_idempotency_keys_per_caller: 10_000 }
-  with saved_state.Store = database.open(store_options) {
+  with saved_state.Store = database.open(store_options), settings.Given = settings.give(key) {
     // Up to four cores serve requests. They share what's provided above, and each has its own
     // copy of anything that's created inside this call.
     cores.each(config.core_count(port), _ => {

@@ -2,7 +2,7 @@
 import json { Json }
 import server/http { Created, Reply, Request, Response, SignedIn }
 import server/verbs { Verbs }
-import ./access
+import ./access { Setter }
 import ./report { Report }
 import ./state { database }
 import ./submission { Submission }
@@ -18,12 +18,12 @@ pub fn add_routes(edit router: http.Router<Text>) {
 
 data Published is Json { id: Text }
 
-fn submit(caller: SignedIn<Text>, request: Request, sent: Submission) -> Response {
+fn submit(setter: Setter, request: Request, sent: Submission) -> Response {
   // This is done first, so that other writers don't wait while a large puzzle is checked.
-  puzzle = Frozen.of(sent.to_puzzle(caller.id))
-  database.write(request, caller, (state, tx) => {
+  puzzle = Frozen.of(sent.to_puzzle(setter.member.id))
+  database.write(request, setter.member, (state, tx) => {
     id = tx.new_id()
-    state.puzzles.insert(id, puzzle)
+    state.publish(setter, id, puzzle)
     Created(Published { id }).respond()
   })
 }

@@ -4,7 +4,7 @@ import error
 import server/private_rows { Private }
 import server/saved_state { Tx }
 import server/store
-import ./access
+import ./access { Setter }
 import ./attempt { Attempt }
 import ./puzzle { Puzzle }
 
@@ -26,7 +26,8 @@ pub AttemptIndexes is store.Indexes<(Text, Text), Private<Attempt>> {
 }
 
 pub type State {
-  pub puzzles: store.Table<Text, Frozen<Puzzle>, store.InMemory, PuzzleIndexes> = store.Table(),
+  pub readonly puzzles: store.Table<Text, Frozen<Puzzle>, store.InMemory, PuzzleIndexes> =
+    store.Table(),
 
   // By solver and puzzle. Only access.stet can look inside a row.
   pub attempts: store.Table<(Text, Text), Private<Attempt>, store.InMemory, AttemptIndexes> =
@@ -39,6 +40,11 @@ pub const database = saved_state.Database<State>.new()
 
 // Fails with 404 if there's no such puzzle.
 pub fn State.puzzle(self, id: Str) -> Frozen<Puzzle> { error.found(@puzzles.get(id)) }
+
+// This is the only way to add a puzzle, so no route can skip the check that makes a Setter.
+pub fn State.publish(edit self, _by: Setter, id: Str, puzzle: Frozen<Puzzle>) {
+  @puzzles.insert(id, puzzle)
+}
 
 // The library calls this as the member who was removed. Their puzzles stay, since others may be
 // partway through them.
