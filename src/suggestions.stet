@@ -45,9 +45,10 @@ pub proof fn more_never_scores_less(lesser: Prospect, greater: Prospect) {
   require lesser.tally.solved_unaided <= greater.tally.solved_unaided
   claim lesser.score() <= greater.score()
 
-  // Each of the score's three parts is a fraction that's rounded down.
   (length, tried) = (lesser.length, lesser.tally.tried + 2)
   (fewer, more) = (lesser.tally.solved_unaided + 1, greater.tally.solved_unaided + 1)
+
+  // Each of the score's three parts is a fraction that's rounded down.
   rounding_keeps_order(
     500 * lesser.filled_crossings,
     length,
