@@ -13,6 +13,9 @@ None.
 7. My record, my suggestions and my nudges never let on whether my letters are right, in any puzzle.
 8. With a setter key set, nobody publishes without it.
 9. The setter key never appears in a reply, a log or the stored data.
+10. `next` never sends me to a clue that's passed while there's an unfinished one that isn't.
+11. My pass lasts until I take it back, that entry's letters change or I get a new hint for it, and no longer.
+12. Passing never changes my letters, my hints or my credit, and never lets on whether a letter is right.
 
 ## Other rules
 - An entry is finished once every square has a letter, even a wrong one.
@@ -26,7 +29,9 @@ None.
 - A suggestion scores up to 500 for the share of the entry's squares that are filled crossings, 300 for her rate with its type, and 200 for the entries that it would give a letter to. A tie goes to the lowest number, with across before down.
 - A hint's words are the setter's, and may give letters away. Nothing checks that each hint is stronger than the last. A puzzle is refused if a clue or a hint spells out its own answer, whatever its case, accents or style of letter. The title or another entry's clue may contain an answer.
 - A clue or a hint spells out its answer if whole words in a row make it up, as in "ice cream" or "C-A-T". They may stop at an apostrophe, as in "cat's", but can't start with the end of a contraction or a number, so "Dad's on" is fair for SON.
-- A nudge passes over entries that have no hints left. A second nudge may stay on the same clue, up to its strongest hint.
+- A nudge skips entries that have no hints left. A second nudge may stay on the same clue, up to its strongest hint, unless she passes on it and another comes first.
+- Only the letters count toward ending a pass. Writing the same letters again, revealing a letter that she already has, or being told that the entry is wrong leaves it passed.
+- Passing on an entry again makes it her most recent pass, but a retry under the same `Idempotency-Key` doesn't, and doesn't bring back a pass that has ended.
 - A published puzzle can't be corrected or withdrawn, and stays even if its setter leaves.
-- A report counts those who have entered a letter or had help. It leaves out the setter, and members who have left.
+- A puzzle is started, for her limit and for its report, once she has entered a letter, had help or passed, even if she takes the letter or the pass back. A report leaves out the setter, and members who have left.
 - The setter key is checked after the token and before the puzzle, so a bad puzzle without it gets 403. A retry under an `Idempotency-Key` needs it too. A `Setter-Key` header that's sent twice is a wrong key.
