@@ -731,3 +731,25 @@ test "a setter key is measured in bytes, and taken as it's written" with scenari
       == 201
   })
 }
+
+// The last version without passes saved these files in a scene, and sent Ann this view. She had
+// written CAT in 1-across, taken hint 1 of 1-down and revealed square 2 of 3-across.
+const old_files = embed "before_passing/data/"
+const old_view: [u8] = embed "before_passing/view.json"
+
+// Runs a scene on that data, with Ann's old session and the path of her puzzle.
+fn with_old_data(scene: fn(TestClient, Str)) {
+  scenarios.run(main, autostart: false, () => {
+    for (name, contents) in old_files { scenarios.write_file("data/{name}", contents) }
+    start([])
+    ann = anonymous().with_header("authorization", "Bearer [REDACTED]")
+    scene(ann, "/puzzles/0668a13e0934b02cb031cac548cdff98")
+  })
+}
+
+test "data from before passing still loads, with her letters and her help" with scenarios {
+  with_old_data((ann, path) => {
+    expect ann.get(path).body == old_view.utf8_lossy()
+    expect log_in("sam").get("{path}/report").int_at("solvers") == 1
+  })
+}
