@@ -11,6 +11,7 @@ pub type Attempt {
   pub readonly marks: List<Mark>,
   hint_levels: Map<Label, Size> = Map(),
   told_wrong: Set<Label> = Set(),
+  pub readonly passes: List<Label> = [],  // Those that haven't ended, from the oldest.
 }
 
 pub Attempt is store.Row
@@ -236,3 +237,18 @@ pub fn Attempt.solved_unaided(self, puzzle: Puzzle, entry: Entry) -> Bool {
 
   @has_solved(puzzle, entry) and not @had_help(entry)
 }
+
+pub fn Attempt.is_passed(self, label: Label) -> Bool { @passes.has(label) }
+
+// Counts the passes that she made before this one.
+pub fn Attempt.older_passes(self, label: Label) -> Size {
+  @passes.find(label) else panic("the entry isn't passed")
+}
+
+// Makes this her most recent pass, even if the entry is passed already.
+pub fn Attempt.pass_on(edit self, label: Label) {
+  @end_pass(label)
+  @passes.push(label)
+}
+
+pub fn Attempt.end_pass(edit self, label: Label) { @passes.retain(other => other != label) }

@@ -1,11 +1,14 @@
 // The routes for a solver who wants help.
+import error
 import json { Json }
 import server/http { Request, Response, SignedIn }
 import server/verbs { Verbs }
 import ./access
+import ./attempt { Attempt }
 import ./grid { Label }
 import ./moves { Advice }
-import ./puzzle { ClueType }
+import ./puzzle { ClueType, Puzzle }
+import ./record { Record }
 import ./solution { Solution }
 import ./solving { change_attempt, change_grid }
 import ./state { database }
@@ -13,6 +16,8 @@ import ./state { database }
 pub fn add_routes(edit router: http.Router<Text>) {
   router.read("GET /puzzles/:id/next", suggest)
   router.write("POST /puzzles/:id/nudge", nudge)
+  router.write("PUT /puzzles/:id/entries/:entry/passed", pass_on)
+  router.write("DELETE /puzzles/:id/entries/:entry/passed", take_pass_back)
   router.write("PUT /puzzles/:id/entries/:entry/hints/:level", give_hint)
   router.write("PUT /puzzles/:id/entries/:entry/revealed/:position", reveal_square)
   router.write("POST /puzzles/:id/stuck", explain_stuck)
@@ -39,17 +44,47 @@ fn suggest(caller: SignedIn<Text>, request: Request, id: Str) -> Advice {
   })
 }
 
-pub fn nudge(caller: SignedIn<Text>, request: Request, id: Str) -> Response {
-  // The choice can't let on whether her letters are right, in any puzzle.
-  claim never uses Solution.confirms
-
+// This is for a move that replies with a suggestion. It's given her record from her other puzzles.
+fn change_and_advise(
+  caller: SignedIn<Text>,
+  request: Request,
+  id: Str,
+  move: fn(Puzzle, edit Attempt, Record) -> Advice fails error.Error,
+) -> Response {
   // The move counts this puzzle itself.
   claim before access.Viewer.record(_, _, left_out) { left_out == id }
 
   // This may read years of puzzles, so it's kept out of the change, which other writers wait for.
   elsewhere = database.read(request, state => access.viewer_for(caller).record(state, except: id))
   change_attempt(caller, request, id, (puzzle, attempt) => {
-    http.json_of(200, moves.nudge(puzzle, edit attempt, elsewhere))
+    http.json_of(200, move(puzzle, edit attempt, elsewhere))
+  })
+}
+
+pub fn nudge(caller: SignedIn<Text>, request: Request, id: Str) -> Response {
+  // The choice can't let on whether her letters are right, in any puzzle.
+  claim never uses Solution.confirms
+
+  change_and_advise(caller, request, id, (puzzle, attempt, record) => {
+    moves.nudge(puzzle, edit attempt, record)
+  })
+}
+
+pub fn pass_on(caller: SignedIn<Text>, request: Request, id: Str, entry: Label) -> Response {
+  claim never uses Solution.confirms
+  claim before moves.pass_on(_, _, named, _) { named.label == entry }
+
+  change_and_advise(caller, request, id, (puzzle, attempt, record) => {
+    moves.pass_on(puzzle, edit attempt, puzzle.entry(entry), record)
+  })
+}
+
+pub fn take_pass_back(caller: SignedIn<Text>, request: Request, id: Str, entry: Label) -> Response {
+  claim never uses Solution.confirms
+  claim before moves.take_pass_back(_, _, named, _) { named.label == entry }
+
+  change_and_advise(caller, request, id, (puzzle, attempt, record) => {
+    moves.take_pass_back(puzzle, edit attempt, puzzle.entry(entry), record)
   })
 }
 

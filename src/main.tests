@@ -10,7 +10,10 @@ import ./grid { Row }
 import ./model { Model, Step }
 import ./paper { Paper, Shape }
 import ./samples
-import ./scenes { fill_in, log_in, publish, ring_answers, show_square, sign_up, take_hint }
+import ./scenes {
+  fill_in, log_in, pass_on, passed, publish, ring_answers, show_square, sign_up, suggested,
+  take_hint, take_pass_back,
+}
 import ./submission { Submission }
 import ./twins { Twins }
 
@@ -749,7 +752,91 @@ fn with_old_data(scene: fn(TestClient, Str)) {
 
 test "data from before passing still loads, with her letters and her help" with scenarios {
   with_old_data((ann, path) => {
-    expect ann.get(path).body == old_view.utf8_lossy()
+    expect ann.get(path).body
+      == old_view.utf8_lossy().replace(`"revealed"`, `"passed":false,"revealed"`)
     expect log_in("sam").get("{path}/report").int_at("solvers") == 1
+    expect suggested(pass_on(ann, path, "1-down")) == "2-down"
+  })
+}
+
+// This is `with_ring`, with three hints for each clue.
+fn with_hard_ring(scene: fn(TestClient, Str)) {
+  var sent = samples.ring()
+  for edit clue in sent.clues { clue.hints = clue.hints + ["Strongest {clue.entry}"] }
+  with_server(() => scene(sign_up("ann"), publish(sign_up("sam"), sent)))
+}
+
+test "a pass sends her to another clue, is kept between rides, and is hers alone" with scenarios {
+  with_hard_ring((ann, path) => {
+    expect suggested(pass_on(ann, path, "1-across")) == "1-down"
+    expect suggested(pass_on(ann, path, "1-down")) == "2-down"
+    power_loss()
+    start([])
+    expect passed(ann, path) == ["1-across", "1-down"]
+    expect suggested(ann.get("{path}/next")) == "2-down"
+    expect suggested(sign_up("bo").get("{path}/next")) == "1-across"
+    expect suggested(take_pass_back(ann, path, "1-down")) == "1-down"
+  })
+}
+
+test "once every clue is passed, she's sent back to the one passed longest ago" with scenarios {
+  with_hard_ring((ann, path) => {
+    for entry in ["2-down", "1-across", "3-across"] { _ = pass_on(ann, path, entry) }
+    expect suggested(pass_on(ann, path, "1-down")) == "2-down, passed"
+    expect suggested(ann.get("{path}/next")) == "2-down, passed"
+    expect suggested(pass_on(ann, path, "2-down")) == "1-across, passed"
+    power_loss()
+    start([])
+    expect suggested(pass_on(ann, path, "1-across")) == "3-across, passed"
+  })
+}
+
+test "a finished entry can't be passed on, right or wrong" with scenarios {
+  with_ring((ann, path) => {
+    for letters in ["CAT", "BAT"] {
+      _ = fill_in(ann, path, "1-across", letters)
+      refused = pass_on(ann, path, "1-across")
+      expect refused.status() == 409 and refused.text_at("error") == "finished"
+      expect passed(ann, path) == []
+    }
+  })
+}
+
+test "passing needs a token, a puzzle and an entry" with scenarios {
+  with_ring((ann, path) => {
+    for method in ["PUT", "DELETE"] {
+      expect anonymous().call(method, "{path}/entries/1-down/passed", "").status() == 401
+      expect ann.call(method, "/puzzles/unknown/entries/1-down/passed", "").status() == 404
+      for entry in ["9-down", "first"] {
+        expect ann.call(method, "{path}/entries/{entry}/passed", "").status() == 404
+      }
+    }
+  })
+}
+
+test "a late retry neither renews a pass nor takes back a later one" with scenarios {
+  with_ring((ann, path) => {
+    passing = ann.with_header("idempotency-key", "pass")
+    taking_back = ann.with_header("idempotency-key", "back")
+    (made, ended) =
+      (pass_on(passing, path, "1-across"), take_pass_back(taking_back, path, "1-across"))
+    expect pass_on(passing, path, "1-across").body == made.body and passed(ann, path) == []
+
+    _ = pass_on(ann, path, "1-across")
+    expect take_pass_back(taking_back, path, "1-across").body == ended.body
+    expect passed(ann, path) == ["1-across"]
+  })
+}
+
+test "whatever fails, passes that are sent at once are all kept if they were acknowledged"
+    with scenarios {
+  with_ring((ann, path) => {
+    replies = simulate(() => tasks.map_index(3, i => pass_on(ann, path, ring_answers[i].0)))
+    saved = passed(ann, path)
+    for i, reply in replies {
+      if reply.end is :status(200) { expect saved.has(ring_answers[i].0) }
+    }
+
+    expect not saved.has("3-across")
   })
 }

@@ -90,11 +90,30 @@ spec fn Advice.label(self) -> Label? { @suggestion?.entry.value.entry }
 // `record` is from her other puzzles.
 pub fn suggest(puzzle: Puzzle, attempt: Attempt, take record: Record) -> Advice {
   claim result.leaves_her_a_square()
-  claim any suggestions.best(_, _, _) returned best { result.label() == best?.label }
+  claim any suggestions.next(_, _, _) returned next { result.label() == next?.label }
   claim (result.suggestion is none) == puzzle.entries.all(entry => attempt.has_finished(entry))
 
   record.add_finished(puzzle, attempt)
-  advice(puzzle, attempt, record, suggestions.best(puzzle.entries, attempt, record))
+  advice(puzzle, attempt, record, suggestions.next(puzzle.entries, attempt, record))
+}
+
+pub fn pass_on(puzzle: Puzzle, edit attempt: Attempt, entry: Entry, take record: Record) -> Advice {
+  if attempt.has_finished(entry) {
+    fail error.conflict("a finished entry can't be passed on", code: "finished")
+  }
+
+  attempt.pass_on(entry.label)
+  suggest(puzzle, attempt, record)
+}
+
+pub fn take_pass_back(
+  puzzle: Puzzle,
+  edit attempt: Attempt,
+  entry: Entry,
+  take record: Record,
+) -> Advice {
+  attempt.end_pass(entry.label)
+  suggest(puzzle, attempt, record)
 }
 
 // Suggests a clue that has a hint left, and gives her the gentlest one.

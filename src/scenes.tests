@@ -35,3 +35,27 @@ pub fn take_hint(solver: TestClient, path: Str, entry: Str, level: Int) -> Reply
 pub fn show_square(solver: TestClient, path: Str, entry: Str, position: Int) -> Reply {
   solver.put("{path}/entries/{entry}/revealed/{position}", "")
 }
+
+pub fn pass_on(solver: TestClient, path: Str, entry: Str) -> Reply {
+  solver.put("{path}/entries/{entry}/passed", "")
+}
+
+pub fn take_pass_back(solver: TestClient, path: Str, entry: Str) -> Reply {
+  solver.delete("{path}/entries/{entry}/passed")
+}
+
+// Returns the entries that her view shows as passed.
+pub fn passed(solver: TestClient, path: Str) -> List<Text> {
+  shown = solver.get(path)
+  List
+    .filled_by(shown.int_at("entries.size"), at => "entries.{at}")
+    .filter(entry => shown.json_at("{entry}.passed") == "true")
+    .map(entry => shown.text_at("{entry}.entry"))
+}
+
+// Returns the suggested entry, as "1-down" or "1-down, passed".
+pub fn suggested(reply: Reply) -> Text {
+  expect reply.status() == 200
+  entry = reply.text_at("suggestion.entry")
+  if reply.json_at("suggestion.passed") == "true" { "{entry}, passed" } else { entry }
+}

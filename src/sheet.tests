@@ -4,13 +4,15 @@ import format
 import json { Json }
 import ./paper { Paper, Word }
 
-// `hinted` has a word's label once for each hint.
+// `hinted` has a word's label once for each hint. `passed_at` has the turn on which each standing
+// pass was made.
 pub data Sheet {
   paper: Paper,
   letters: List<u8>,
   shown: List<Int> = [],
   hinted: List<Text> = [],
   blamed: List<Text> = [],
+  passed_at: Map<Text, Int> = Map(),
   has_started: Bool = false,
 }
 
@@ -19,6 +21,8 @@ pub fn Sheet.new(paper: Paper) -> Sheet {
 }
 
 pub fn Sheet.hints(self, word: Word) -> Int { @hinted.count(label => label == word.label) }
+
+pub fn Sheet.is_passed(self, word: Word) -> Bool { @passed_at.has(word.label) }
 
 pub fn Sheet.gaps(self, word: Word) -> Int { word.squares.count(square => @letters[square] == '.') }
 
@@ -55,6 +59,7 @@ pub data WordView {
   clue_type: Text,
   letters: Text,
   finished: Bool,
+  passed: Bool,
   revealed: List<Int>,
   hints: List<Text>,
   hints_left: Int,
@@ -73,6 +78,7 @@ pub fn Sheet.word_view(self, word: Word) -> WordView {
     clue_type: word.clue_type,
     letters: word.squares.map(square => @letters[square]).utf8_lossy(),
     finished: @is_full(word),
+    passed: @is_passed(word),
     revealed: positions.filter(position => @shown.has(word.squares[position - 1])),
     hints: word.hints[..@hints(word)],
     hints_left: word.hints.size - @hints(word),

@@ -98,7 +98,7 @@ pub State is saved_state.Stored {
 
     // A report counts everyone who has an attempt.
     has_news = all_steps(before, after, tx, (earlier, later) => later != earlier)
-    kept_has_news = tx.keeps_rule("an attempt starts with a letter or with help", has_news)
+    kept_has_news = tx.keeps_rule("an attempt starts with a letter, help or a pass", has_news)
     proved require kept_has_news
 
     // A request may break these two. They have messages, so it gets 409 and not 500.

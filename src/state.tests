@@ -93,10 +93,11 @@ test "an attempt is kept until its solver leaves" {
   expect (tx.broken_rule is not none) == is_member
 }
 
-test "an attempt starts with a letter or with help" {
-  row = each("...", ".A.")
-  attempt = samples.attempt_of(samples.ring_puzzle(), [row])
-  expect is_allowed("bo", state => save(edit state, "bo", attempt)) == (row == ".A.")
+test "an attempt starts with a letter, help or a pass" {
+  (row, passes) = (each("...", ".A."), each(false, true))
+  var attempt = samples.attempt_of(samples.ring_puzzle(), [row])
+  if passes { attempt.pass_on(samples.down(1)) }
+  expect is_allowed("bo", state => save(edit state, "bo", attempt)) == (row == ".A." or passes)
 }
 
 test "a setter has at most 200,000 clues" {

@@ -90,3 +90,12 @@ pub fn best(entries: [Entry], attempt: Attempt, record: Record) -> Entry? {
     .filter(entry => not attempt.has_finished(entry))
     .min_by(entry => -prospect_of(entry, attempt, record).score())
 }
+
+// Returns the best entry that isn't passed, or else the one that she passed on longest ago.
+pub fn next(entries: [Entry], attempt: Attempt, record: Record) -> Entry? {
+  not_passed = entries.filter(entry => not attempt.is_passed(entry.label))
+  best(not_passed, attempt, record)
+    else entries
+      .filter(entry => not attempt.has_finished(entry))
+      .min_by(entry => attempt.older_passes(entry.label))
+}

@@ -15,6 +15,7 @@ pub data EntryView {
   clue_type: ClueType,
   letters: Text,
   finished: Bool,
+  passed: Bool,
   revealed: List<Int>,
   hints: List<Text>,
   hints_left: Int,
@@ -45,6 +46,7 @@ pub fn of_entry(puzzle: Puzzle, attempt: Attempt, entry: Entry) -> EntryView {
     clue_type: entry.clue_type,
     letters: entry.squares.map(square => symbol(attempt.marks[square])).utf8_lossy(),
     finished: attempt.has_finished(entry),
+    passed: attempt.is_passed(entry.label),
     revealed,
     hints: attempt.hints_taken(entry),
     hints_left: entry.hints.levels() - attempt.hint_level(entry.label),
