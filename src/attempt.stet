@@ -7,6 +7,13 @@ import ./puzzle { Entry, Puzzle }
 pub type Letter = u8 where it is 'A'..='Z'
 pub type Mark = empty | entered(Letter) | revealed(Letter)
 
+fn Mark.letter(self) -> Letter? {
+  match self {
+    :empty => none
+    :entered(letter) | :revealed(letter) => letter
+  }
+}
+
 pub type Attempt {
   pub readonly marks: List<Mark>,
   hint_levels: Map<Label, Size> = Map(),
@@ -185,6 +192,7 @@ pub fn Attempt.take_next_hint(edit self, entry: Entry) {
   claim @is_within_one_hint_of(old self)
 
   @hint_levels[entry.label] = @hint_level(entry.label) + 1
+  @end_pass(entry.label)
 }
 
 // Returns whether one request may take her hints from those in `earlier` to these.
@@ -252,3 +260,25 @@ pub fn Attempt.pass_on(edit self, label: Label) {
 }
 
 pub fn Attempt.end_pass(edit self, label: Label) { @passes.retain(other => other != label) }
+
+// Revealing a letter that she had already entered doesn't change it.
+fn Attempt.has_same_letters(self, earlier: Attempt, entry: Entry) -> Bool {
+  entry.squares.all(square => @marks[square].letter() == earlier.marks[square].letter())
+}
+
+// A move that can change a letter has to call this, or `State.rules` refuses to save it.
+pub fn Attempt.end_passes_changed_since(edit self, earlier: Attempt, entries: [Entry]) {
+  for entry in entries {
+    if not @has_same_letters(earlier, entry) { @end_pass(entry.label) }
+  }
+}
+
+// Returns whether a pass in `earlier` has outlasted a change to its entry's letters or hints.
+pub fn Attempt.has_stale_pass(self, earlier: Attempt, entries: [Entry]) -> Bool {
+  entries.any(entry => {
+    earlier.is_passed(entry.label)
+      and @is_passed(entry.label)
+      and (not @has_same_letters(earlier, entry)
+        or @hint_level(entry.label) != earlier.hint_level(entry.label))
+  })
+}

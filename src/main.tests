@@ -840,3 +840,53 @@ test "whatever fails, passes that are sent at once are all kept if they were ack
     expect not saved.has("3-across")
   })
 }
+
+test "a pass ends when its entry's letters change, and doesn't come back" with scenarios {
+  with_hard_ring((ann, path) => {
+    both: List<Text> = ["1-down", "2-down"]
+    _ = fill_in(ann, path, "1-across", "CAT")
+    for entry in both { _ = pass_on(ann, path, entry) }
+    expect fill_in(ann, path, "1-across", "cat").status() == 200 and passed(ann, path) == both
+    for letters in ["BAT", "CAT"] {
+      expect fill_in(ann, path, "1-across", letters).json_at("entries.1.passed") == "false"
+      expect passed(ann, path) == ["2-down"]
+    }
+
+    _ = pass_on(ann, path, "1-down")
+    expect show_square(ann, path, "1-across", 3).status() == 200 and passed(ann, path) == both
+    expect fill_in(ann, path, "1-across", "BAD").status() == 409 and passed(ann, path) == both
+    expect fill_in(ann, path, "1-across", "...").status() == 200 and passed(ann, path) == ["2-down"]
+    expect show_square(ann, path, "3-across", 3).status() == 200 and passed(ann, path) == []
+  })
+}
+
+test "only a hint that's new, and for that entry, ends a pass" with scenarios {
+  with_hard_ring((ann, path) => {
+    _ = take_hint(ann, path, "1-down", 1)
+    _ = pass_on(ann, path, "1-down")
+    expect take_hint(ann, path, "1-down", 3).status() == 409
+    expect take_hint(ann, path, "1-across", 1).status() == 200
+    expect take_hint(ann, path, "1-down", 1).json_at("passed") == "true"
+    expect take_hint(ann, path, "1-down", 2).json_at("passed") == "false"
+  })
+}
+
+test "being told that an entry is wrong doesn't end its pass" with scenarios {
+  with_ring((ann, path) => {
+    _ = fill_in(ann, path, "1-down", ".X.")
+    _ = pass_on(ann, path, "1-down")
+    expect ann.post("{path}/stuck", "").json_at("wrong_entry.passed") == "true"
+    expect passed(ann, path) == ["1-down"]
+  })
+}
+
+test "a pass that races the entry's last letters never leaves it passed" with scenarios {
+  with_ring((ann, path) => {
+    replies = simulate(only: [], () => tasks.map_index(2, i => {
+      if i == 0 { fill_in(ann, path, "1-down", "COW") } else { pass_on(ann, path, "1-down") }
+    }))
+
+    expect replies[0].status() == 200 and replies[1].status() is 200 | 409
+    expect passed(ann, path) == [] and ann.get(path).text_at("entries.1.letters") == "COW"
+  })
+}

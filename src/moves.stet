@@ -15,7 +15,9 @@ import ./views { EntryView, PuzzleView }
 pub fn fill_in(puzzle: Puzzle, edit attempt: Attempt, entry: Entry, letters: Str) -> PuzzleView {
   length = entry.squares.size
   error.check(letters.size == length, "the entry has {length} squares", code: "wrong_length")
+  earlier = copy attempt
   attempt.write_all(entry.squares, letters.upper_ascii().bytes)
+  attempt.end_passes_changed_since(earlier, puzzle.entries)
   views.of_puzzle(puzzle, attempt)
 }
 
@@ -51,7 +53,9 @@ pub fn reveal_square(
 
   if not (1 <= position <= entry.squares.size) { fail error.not_found() }
   square = entry.squares[position - 1]
+  earlier = copy attempt
   if not attempt.is_revealed(square) { attempt.reveal_square(puzzle, square) }
+  attempt.end_passes_changed_since(earlier, puzzle.entries)
   views.of_puzzle(puzzle, attempt)
 }
 

@@ -76,19 +76,27 @@ pub State is saved_state.Stored {
     proved require kept_only_own
 
     one_hint =
-      all_steps(before, after, tx, (earlier, later) => later.is_within_one_hint_of(earlier))
+      all_steps(before, after, tx, (_, earlier, later) => later.is_within_one_hint_of(earlier))
     kept_one_hint = tx.keeps_rule("hints come one level at a time", one_hint)
     proved require kept_one_hint
 
     stays_revealed =
-      all_steps(before, after, tx, (earlier, later) => later.keeps_reveals_of(earlier))
+      all_steps(before, after, tx, (_, earlier, later) => later.keeps_reveals_of(earlier))
     kept_stays_revealed = tx.keeps_rule("a revealed square stays revealed", stays_revealed)
     proved require kept_stays_revealed
 
     stays_told =
-      all_steps(before, after, tx, (earlier, later) => later.keeps_told_wrong_of(earlier))
+      all_steps(before, after, tx, (_, earlier, later) => later.keeps_told_wrong_of(earlier))
     kept_stays_told = tx.keeps_rule("being told that an entry is wrong is permanent", stays_told)
     proved require kept_stays_told
+
+    passes_end = all_steps(before, after, tx, (puzzle, earlier, later) => {
+      not later.has_stale_pass(earlier, puzzle.entries)
+    })
+
+    kept_passes_end =
+      tx.keeps_rule("a pass ends when its entry's letters or hints change", passes_end)
+    proved require kept_passes_end
 
     // Starting again would wipe out the help that she has had.
     none_deleted = attempts.all_changes(before.attempts, (_, _, saved) => saved is not none)
@@ -97,7 +105,7 @@ pub State is saved_state.Stored {
     proved require kept_6
 
     // A report counts everyone who has an attempt.
-    has_news = all_steps(before, after, tx, (earlier, later) => later != earlier)
+    has_news = all_steps(before, after, tx, (_, earlier, later) => later != earlier)
     kept_has_news = tx.keeps_rule("an attempt starts with a letter, help or a pass", has_news)
     proved require kept_has_news
 
@@ -124,13 +132,16 @@ fn all_steps(
   before: State,
   after: State,
   tx: Tx,
-  is_allowed: fn(Attempt, Attempt) -> Bool,
+  is_allowed: fn(Puzzle, Attempt, Attempt) -> Bool,
 ) -> Bool {
   writer = access.writer_for(tx)
   after.attempts.all_changes(before.attempts, ((_, puzzle_id), _, saved) => {
     row = saved else return true
     later = writer.read(row) else return false
-    earlier = writer.attempt(before, puzzle_id) catch _ { return false }  // There's no such puzzle.
-    is_allowed(earlier, later)
+    (puzzle, earlier) = (before.puzzle(puzzle_id), writer.attempt(before, puzzle_id)) catch _ {
+      return false  // There's no such puzzle.
+    }
+
+    is_allowed(puzzle, earlier, later)
   })
 }

@@ -79,6 +79,26 @@ test "no kind of help can be given back" {
     == (keeps_hint and keeps_square and keeps_told)
 }
 
+test "a pass ends when its entry's letters or hints change" {
+  (puzzle, label) = (samples.ring_puzzle(), each(samples.down(1), samples.down(2)))
+  var before = State {}, attempt = Attempt(puzzle)
+  attempt.pass_on(label)
+  before.puzzles.insert("p", puzzle)
+  save(edit before, "ann", attempt)
+
+  // Each of these changes 1-down alone.
+  match each(0..3) {
+    0 => attempt.write(3, 'X')
+    1 => attempt.reveal_square(puzzle, 3)
+    else => attempt.take_next_hint(puzzle.entries[1])
+  }
+
+  keeps_pass = each(false, true)
+  if keeps_pass { attempt.pass_on(label) } else { attempt.end_pass(label) }
+  expect is_allowed_from(before, "ann", state => save(edit state, "ann", attempt))
+    == not (keeps_pass and label == samples.down(1))
+}
+
 test "an attempt is kept until its solver leaves" {
   var joining = saved_state.fake_tx("", Moment.epoch()), before = State {}
   ann = members.add_account(edit joining, "ann", members.no_password(), database).id
