@@ -890,3 +890,35 @@ test "a pass that races the entry's last letters never leaves it passed" with sc
     expect passed(ann, path) == [] and ann.get(path).text_at("entries.1.letters") == "COW"
   })
 }
+
+// Returns the hint that a nudge gives, whose entry mustn't be left passed.
+fn nudged_hint(solver: TestClient, path: Str) -> Text {
+  reply = solver.post("{path}/nudge", "")
+  expect reply.json_at("suggestion.passed") == "false"
+  reply.text_at("suggestion.hints.{reply.int_at("suggestion.hints.size") - 1}")
+}
+
+test "a nudge goes first to the passed clues that have had no hint" with scenarios {
+  with_hard_ring((ann, path) => {
+    for entry in ["3-across", "2-down"] { _ = pass_on(ann, path, entry) }
+    for entry in ["2-down", "3-across", "1-across"] {
+      expect nudged_hint(ann, path) == "Gentle {entry}"
+    }
+
+    _ = pass_on(ann, path, "1-across")
+    expect nudged_hint(ann, path) == "Gentle 1-down"
+  })
+}
+
+test "a nudge goes last to the hinted clues that she passed, by fewest hints and then oldest pass"
+    with scenarios {
+  with_hard_ring((ann, path) => {
+    for (entry, _) in ring_answers { _ = take_hint(ann, path, entry, 1) }
+    _ = take_hint(ann, path, "2-down", 2)
+    for entry in ["2-down", "3-across", "1-down", "1-across"] { _ = pass_on(ann, path, entry) }
+    expect suggested(ann.get("{path}/next")) == "2-down, passed"
+    expect nudged_hint(ann, path) == "Strong 3-across"
+    expect take_hint(ann, path, "1-down", 1).json_at("passed") == "true"
+    expect take_hint(ann, path, "1-down", 2).json_at("passed") == "false"
+  })
+}

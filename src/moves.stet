@@ -123,7 +123,7 @@ pub fn take_pass_back(
 // Suggests a clue that has a hint left, and gives her the gentlest one.
 pub fn nudge(puzzle: Puzzle, edit attempt: Attempt, take record: Record) -> Advice {
   claim result.leaves_her_a_square()
-  claim any suggestions.best(_, _, _) returned best { result.label() == best?.label }
+  claim any suggestions.to_nudge(_, _, _) returned best { result.label() == best?.label }
   claim (result.suggestion is none) == every entry in puzzle.entries {
     (old attempt).hint_level(entry.label) >= entry.hints.levels()
       or not (old attempt).has_gap(entry)
@@ -140,8 +140,7 @@ pub fn nudge(puzzle: Puzzle, edit attempt: Attempt, take record: Record) -> Advi
   }
 
   record.add_finished(puzzle, attempt)
-  with_hints = puzzle.entries.filter(entry => attempt.has_hint_left(entry))
-  chosen = suggestions.best(with_hints, attempt, record)
+  chosen = suggestions.to_nudge(puzzle.entries, attempt, record)
   if chosen is some(entry) { attempt.take_next_hint(entry) }
   advice(puzzle, attempt, record, chosen)
 }

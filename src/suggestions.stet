@@ -99,3 +99,19 @@ pub fn next(entries: [Entry], attempt: Attempt, record: Record) -> Entry? {
       .filter(entry => not attempt.has_finished(entry))
       .min_by(entry => attempt.older_passes(entry.label))
 }
+
+// A hint is best spent on a clue that she has tried and couldn't get. But if she passed on it after
+// a hint, she has walked away from that ladder, so it comes last.
+pub fn to_nudge(entries: [Entry], attempt: Attempt, record: Record) -> Entry? {
+  entries
+    .filter(entry => attempt.has_hint_left(entry) and not attempt.has_finished(entry))
+    .min_by(entry => {
+      (hints, score) =
+        (attempt.hint_level(entry.label), prospect_of(entry, attempt, record).score())
+      match (attempt.is_passed(entry.label), hints) {
+        (true, 0) => (1, -score, 0)
+        (false, _) => (2, -score, 0)
+        (true, _) => (3, hints, attempt.older_passes(entry.label))
+      }
+    })
+}
