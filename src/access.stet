@@ -3,6 +3,7 @@
 import error
 import settings
 import server/http
+import server/members { Members }
 import server/private_rows { Private, Reader }
 import server/saved_state { Tx }
 import server/verbs
@@ -107,7 +108,7 @@ pub fn Viewer.record(self, state: State, except: Str? = none) -> Record {
 }
 
 // Only a puzzle's setter may see its report. Their own trial run isn't counted.
-pub fn Viewer.report(self, state: State, puzzle_id: Str) -> Report {
+pub fn Viewer.report(self, state: State, current: Members, puzzle_id: Str) -> Report {
   claim if succeeds {
     state.puzzles.row(puzzle_id) is some(row) and row.setter == @reader.owner
   }
@@ -121,6 +122,9 @@ pub fn Viewer.report(self, state: State, puzzle_id: Str) -> Report {
   for row in state.attempts.all_with_key(it => it.puzzle, puzzle_id) {
     stored = row.value()
     if stored.owner == puzzle.setter { continue }
+
+    // A member's attempts are deleted in the background, a little after she has left.
+    if current.get(stored.owner) is none { continue }
     attempt = stored.read(private_rows.read_as(stored.owner)) else panic("an owner can read a row")
     report.add(puzzle, attempt)
   }

@@ -406,8 +406,9 @@ test "a report counts her from her first letter until she leaves" with scenarios
     }
 
     expect ann.delete("/me").status() == 204
-    wait(1m)
     expect sam.get(report).int_at("solvers") == 0
+    wait(1m)
+    expect sam.get(report).int_at("solvers") == 0 and scenarios.stored_rows("attempts").is_empty()
   })
 }
 

@@ -29,5 +29,6 @@ fn submit(setter: Setter, request: Request, sent: Submission) -> Response {
 }
 
 fn show_report(caller: SignedIn<Text>, request: Request, id: Str) -> Report {
-  database.read(request, state => access.viewer_for(caller).report(state, id))
+  current = database.members()
+  database.read(request, state => access.viewer_for(caller).report(state, current, id))
 }
