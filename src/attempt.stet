@@ -19,6 +19,7 @@ pub type Attempt {
   hint_levels: Map<Label, Size> = Map(),
   told_wrong: Set<Label> = Set(),
   pub readonly passes: List<Label> = [],  // Those that haven't ended, from the oldest.
+  ever_passed: Set<Label> = Set(),
 }
 
 pub Attempt is store.Row
@@ -248,6 +249,12 @@ pub fn Attempt.solved_unaided(self, puzzle: Puzzle, entry: Entry) -> Bool {
 
 pub fn Attempt.is_passed(self, label: Label) -> Bool { @passes.has(label) }
 
+pub fn Attempt.was_ever_passed(self, label: Label) -> Bool { @ever_passed.has(label) }
+
+pub fn Attempt.keeps_ever_passed_of(self, earlier: Attempt) -> Bool {
+  @ever_passed.has_all(earlier.ever_passed)
+}
+
 // Counts the passes that she made before this one.
 pub fn Attempt.older_passes(self, label: Label) -> Size {
   @passes.find(label) else panic("the entry isn't passed")
@@ -257,6 +264,7 @@ pub fn Attempt.older_passes(self, label: Label) -> Size {
 pub fn Attempt.pass_on(edit self, label: Label) {
   @end_pass(label)
   @passes.push(label)
+  @ever_passed.add(label)
 }
 
 pub fn Attempt.end_pass(edit self, label: Label) { @passes.retain(other => other != label) }

@@ -923,3 +923,42 @@ test "a nudge goes last to the hinted clues that she passed, by fewest hints and
     expect take_hint(ann, path, "1-down", 2).json_at("passed") == "false"
   })
 }
+
+fn pass_counts(report: Reply) -> List<Int> {
+  List.filled_by(report.int_at("clues.size"), at => report.int_at("clues.{at}.passed"))
+}
+
+test "a clue that she passed on can still be solved unaided" with scenarios {
+  with_hard_ring((ann, path) => {
+    _ = pass_on(ann, path, "1-across")
+    _ = fill_in(ann, path, "1-across", "BAT")
+    refused = pass_on(ann, path, "1-across")
+    expect refused.status() == 409 and refused.text_at("error") == "finished"
+    expect take_pass_back(ann, path, "1-across").status() == 200
+    expect pass_on(ann, path, "9-down").status() == 404
+
+    for (entry, answer) in ring_answers { _ = fill_in(ann, path, entry, answer) }
+    expect ann.get(path).json_at("solved_unaided") == `["1-across","1-down","2-down","3-across"]`
+    report = log_in("sam").get("{path}/report")
+    expect pass_counts(report) == [1, 0, 0, 0]
+    expect report.int_at("clues.0.solved_unaided") == 1
+      and report.int_at("clues.0.needed_help") == 0
+  })
+}
+
+test "a report counts her passes once, from her first until she leaves" with scenarios {
+  with_hard_ring((ann, path) => {
+    (sam, report) = (log_in("sam"), "{path}/report")
+    expect pass_on(sam, path, "1-down").status() == 200
+    expect take_pass_back(ann, path, "1-down").status() == 200
+    expect sam.get(report).int_at("solvers") == 0
+
+    for _ in 0..2 { expect pass_on(ann, path, "1-down").status() == 200 }
+    expect take_pass_back(ann, path, "1-down").status() == 200
+    expect sam.get(report).int_at("solvers") == 1 and pass_counts(sam.get(report)) == [0, 1, 0, 0]
+    expect ann.get("/record").body == `{"types":[]}`
+
+    expect ann.delete("/me").status() == 204
+    expect sam.get(report).int_at("solvers") == 0 and pass_counts(sam.get(report)) == [0, 0, 0, 0]
+  })
+}

@@ -189,6 +189,7 @@ data ReportLine {
   took_hint: List<Int>,
   had_reveal: Int,
   told_wrong: Int,
+  passed: Int,
 }
 
 ReportLine is Json { clue_type as "type" }
@@ -204,6 +205,7 @@ fn report(sheets: [Sheet]) -> Text {
     took_hint: List.filled_by(word.hints.size, at => sheets.count(sheet => sheet.hints(word) > at)),
     had_reveal: sheets.count(sheet => sheet.has_shown(word)),
     told_wrong: sheets.count(sheet => sheet.blamed.has(word.label)),
+    passed: sheets.count(sheet => sheet.ever_passed.has(word.label)),
   })
 
   json.encode(Report { solvers: sheets.count(sheet => sheet.has_started), clues })

@@ -13,6 +13,7 @@ pub data ClueReport {
   took_hint: List<Size>,  // For each level.
   had_reveal: Size = 0,
   told_wrong: Size = 0,
+  passed: Size = 0,  // This isn't help. A solver counts once, even if her pass has ended.
 }
 
 pub ClueReport is Json { clue_type as "type" }
@@ -46,6 +47,7 @@ pub fn Report.add(edit self, puzzle: Puzzle, attempt: Attempt) {
     for level in 0..attempt.hint_level(entry.label) { clue.took_hint[level] += 1 }
     if attempt.has_reveal(entry) { clue.had_reveal += 1 }
     if attempt.was_told_wrong(entry) { clue.told_wrong += 1 }
+    if attempt.was_ever_passed(entry.label) { clue.passed += 1 }
   }
 }
 

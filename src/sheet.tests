@@ -13,6 +13,7 @@ pub data Sheet {
   hinted: List<Text> = [],
   blamed: List<Text> = [],
   passed_at: Map<Text, Int> = Map(),
+  ever_passed: List<Text> = [],
   has_started: Bool = false,
 }
 

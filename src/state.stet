@@ -98,6 +98,11 @@ pub State is saved_state.Stored {
       tx.keeps_rule("a pass ends when its entry's letters or hints change", passes_end)
     proved require kept_passes_end
 
+    stays_counted =
+      all_steps(before, after, tx, (_, earlier, later) => later.keeps_ever_passed_of(earlier))
+    kept_stays_counted = tx.keeps_rule("a pass is remembered after it ends", stays_counted)
+    proved require kept_stays_counted
+
     // Starting again would wipe out the help that she has had.
     none_deleted = attempts.all_changes(before.attempts, (_, _, saved) => saved is not none)
     kept_6 =

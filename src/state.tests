@@ -99,6 +99,16 @@ test "a pass ends when its entry's letters or hints change" {
     == not (keeps_pass and label == samples.down(1))
 }
 
+test "a pass is remembered after it ends" {
+  var before = State {}, attempt = anns_attempt()
+  attempt.pass_on(samples.down(1))
+  before.puzzles.insert("p", samples.ring_puzzle())
+  save(edit before, "ann", attempt)
+  attempt.end_pass(samples.down(1))
+  expect is_allowed_from(before, "ann", state => save(edit state, "ann", attempt))
+  expect not is_allowed_from(before, "ann", state => save(edit state, "ann", anns_attempt()))
+}
+
 test "an attempt is kept until its solver leaves" {
   var joining = saved_state.fake_tx("", Moment.epoch()), before = State {}
   ann = members.add_account(edit joining, "ann", members.no_password(), database).id
