@@ -429,6 +429,8 @@ fn try_everything(solver: TestClient, path: Str) {
   expect show_square(solver, path, "1-across", 1).status() == 200
   expect solver.post("{path}/stuck", "").status() == 200
   expect solver.post("{path}/nudge", "").status() == 200
+  for entry in ["1-down", "2-down"] { expect pass_on(solver, path, entry).status() == 200 }
+  expect take_pass_back(solver, path, "1-down").status() == 200
 }
 
 // Any member may solve any puzzle. Its report is the one thing under its path that isn't shared.
@@ -541,6 +543,14 @@ test "long rides agree with the model too" with scenarios {
   ride([Paper(grids[seed % 3]), Paper(grids[(seed + 1) % 3])], steps)
 }
 
+test "rides that are full of passes agree with the model" with scenarios {
+  set_time_limit(120s)
+  (seed, grids) = (each(0..15), [full_grid, wide_grid, tall_grid])
+  var rng = random.new(seed)
+  steps = List.filled_by(160, _ => model.draw_stuck_step(edit rng))
+  ride([Paper(grids[seed % 3]), Paper(grids[(seed + 1) % 3])], steps)
+}
+
 // After the steps, Ann finishes today's puzzle.
 fn ride(papers: [Paper; 2], steps: [Step]) {
   with_server(() => {
@@ -559,7 +569,11 @@ test "no ride tells her anything about the squares that she hasn't asked about" 
   printed = Paper([full_grid, wide_grid, tall_grid][seed % 3])
   squares = printed.words.flat_map(word => copy word.squares)
   secret = List.filled_by(1 + seed % 7, _ => squares[rng.below(squares.size)])
-  steps = List.filled_by(60, _ => model.draw_step(edit rng))
+  var steps = List.filled_by(60, _ => model.draw_step(edit rng))
+  if each(false, true) {
+    steps = List.filled_by(60, _ => model.draw_stuck_step(edit rng))
+  }
+
   with_server(() => {
     pair = Twins(printed, secret)
     for step in steps { pair.play(step) }

@@ -4,7 +4,7 @@ import json { Json }
 import random { Rng }
 import server/scenarios { TestClient }
 import ./paper { Paper, Word, clue_types }
-import ./scenes { fill_in, show_square, sign_up, take_hint }
+import ./scenes { fill_in, pass_on, show_square, sign_up, take_hint, take_pass_back }
 import ./sheet { Sheet }
 
 // Sam sets both puzzles.
@@ -14,7 +14,14 @@ pub type Day = today | yesterday
 pub type Stroke = right | wrong | blank
 pub type Ordinal = Int where 1 <= it <= 6
 
-pub type Action = write([Stroke; 6]) | hint(Ordinal) | show(Ordinal) | nudge | ask_why
+pub type Action =
+  | write([Stroke; 6])
+  | hint(Ordinal)
+  | show(Ordinal)
+  | nudge
+  | ask_why
+  | pass
+  | take_back
 
 // `word` wraps round to fit the puzzle.
 pub data Step { member: Member, day: Day, word: u8, action: Action }
@@ -39,8 +46,24 @@ pub fn draw_step(edit rng: Rng) -> Step {
   Step { member, day, word: u8(rng.below(256)), action }
 }
 
+// Mostly passing, so that she runs out of entries that aren't passed.
+pub fn draw_stuck_step(edit rng: Rng) -> Step {
+  step = draw_step(edit rng)
+  match rng.below(12) {
+    0..=2 => step
+    3 => Step { ..step, action: :take_back }
+    4 => Step { ..step, action: :nudge }
+    else => Step { ..step, action: :pass }
+  }
+}
+
 // `sheets` is by member and then by day.
-pub type Model { clients: List<TestClient>, paths: List<Text>, sheets: List<List<Sheet>> }
+pub type Model {
+  clients: List<TestClient>,
+  paths: List<Text>,
+  sheets: List<List<Sheet>>,
+  turn: Int = 0,
+}
 
 // Signs up the members, and publishes a paper for each day.
 pub fn Model.new(papers: [Paper; 2]) -> Model {
@@ -58,20 +81,28 @@ pub fn Model.play(edit self, step: Step) {
   (solver, path, other) = (@clients[member], @paths[day], copy @sheets[member][1 - day])
   var sheet = copy @sheets[member][day]
   word = copy sheet.paper.words[step.word % sheet.paper.words.size]
+  @turn += 1
   match step.action {
     :write(strokes) => write(edit sheet, word, strokes, solver, path)
     :hint(level) => hint(edit sheet, word, level, solver, path)
     :show(position) => show(edit sheet, word, position, solver, path)
     :nudge => nudge(edit sheet, other, solver, path)
     :ask_why => ask_why(edit sheet, solver, path)
+    :pass => pass(edit sheet, word, @turn, other, solver, path)
+    :take_back => {
+      sheet.drop_pass(word)
+      expect take_pass_back(solver, path, word.label).body == next_reply(sheet, other)
+    }
   }
 
-  if sheet.letters.any(letter => letter.is_letter()) or not sheet.hinted.is_empty() {
+  if sheet.letters.any(letter => letter.is_letter())
+      or not sheet.hinted.is_empty()
+      or not sheet.ever_passed.is_empty() {
     sheet.has_started = true
   }
 
   expect solver.get(path).body == sheet.view()
-  expect solver.get("{path}/next").body == advice(sheet, best(sheet.paper.words, sheet, other))
+  expect solver.get("{path}/next").body == next_reply(sheet, other)
   expect solver.get("/record").json_at("types") == record([sheet, other])
 
   @sheets[member][day] = sheet
@@ -97,7 +128,7 @@ fn write(edit sheet: Sheet, word: Word, strokes: [Stroke; 6], solver: TestClient
   if sheet.shown.any(square => written[square] == 'Z') {
     expect reply.status() == 409
   } else {
-    sheet.letters = written
+    sheet.set_letters(written)
     expect reply.status() == 200 and reply.body == sheet.view()
   }
 }
@@ -107,7 +138,7 @@ fn hint(edit sheet: Sheet, word: Word, level: Int, solver: TestClient, path: Str
   status = if level > word.hints.size { 404 } else if level > next { 409 } else { 200 }
   expect reply.status() == status
   if status != 200 { return }
-  if level == next { sheet.hinted.push(word.label) }
+  if level == next { sheet.add_hint(word) }
   expect reply.body == json.encode(sheet.word_view(word))
 }
 
@@ -115,15 +146,43 @@ fn show(edit sheet: Sheet, word: Word, position: Int, solver: TestClient, path: 
   reply = show_square(solver, path, word.label, position)
   expect reply.status() == if position <= word.squares.size { 200 } else { 404 }
   square = word.squares.get(position - 1) else return
-  sheet.letters[square] = sheet.paper.answers[square]
+  var written = copy sheet.letters
+  written[square] = sheet.paper.answers[square]
+  sheet.set_letters(written)
   sheet.shown.push(square)
   expect reply.body == sheet.view()
 }
 
 fn nudge(edit sheet: Sheet, other: Sheet, solver: TestClient, path: Str) {
-  chosen = best(sheet.paper.words.filter(word => sheet.hints(word) < word.hints.size), sheet, other)
-  if chosen is some(word) { sheet.hinted.push(word.label) }
+  open = sheet.paper.words.filter(
+    word => not sheet.is_full(word) and sheet.hints(word) < word.hints.size
+  )
+  first = open.filter(word => sheet.is_passed(word) and sheet.hints(word) == 0)
+  second = open.filter(word => not sheet.is_passed(word))
+  third = sheet.oldest_passes_first(open).sorted_by(word => sheet.hints(word))
+  chosen = best(first, sheet, other) else best(second, sheet, other) else copy third.first()
+  if chosen is some(word) { sheet.add_hint(word) }
   expect solver.post("{path}/nudge", "").body == advice(sheet, chosen)
+}
+
+fn pass(edit sheet: Sheet, word: Word, turn: Int, other: Sheet, solver: TestClient, path: Str) {
+  reply = pass_on(solver, path, word.label)
+  if sheet.is_full(word) {
+    expect reply.status() == 409 and reply.text_at("error") == "finished"
+  } else {
+    sheet.passed_at[word.label] = turn
+    sheet.ever_passed.push(word.label)
+    expect reply.status() == 200 and reply.body == next_reply(sheet, other)
+  }
+}
+
+fn next_reply(sheet: Sheet, other: Sheet) -> Text {
+  open = sheet.paper.words.filter(word => not sheet.is_full(word))
+  if open.all(word => sheet.is_passed(word)) {
+    advice(sheet, sheet.oldest_passes_first(open).first())
+  } else {
+    advice(sheet, best(open.filter(word => not sheet.is_passed(word)), sheet, other))
+  }
 }
 
 fn ask_why(edit sheet: Sheet, solver: TestClient, path: Str) {

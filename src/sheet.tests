@@ -25,6 +25,25 @@ pub fn Sheet.hints(self, word: Word) -> Int { @hinted.count(label => label == wo
 
 pub fn Sheet.is_passed(self, word: Word) -> Bool { @passed_at.has(word.label) }
 
+pub fn Sheet.oldest_passes_first(self, words: [Word]) -> List<Word> {
+  words.filter(word => @is_passed(word)).sorted_by(word => @passed_at[word.label])
+}
+
+pub fn Sheet.drop_pass(edit self, word: Word) { _ = @passed_at.swap_remove(word.label) }
+
+pub fn Sheet.add_hint(edit self, word: Word) {
+  @hinted.push(word.label)
+  @drop_pass(word)
+}
+
+pub fn Sheet.set_letters(edit self, letters: [u8]) {
+  for square, letter in letters {
+    if @letters[square] == letter { continue }
+    @letters[square] = letter
+    for word in @paper.words.filter(each => each.squares.has(square)) { @drop_pass(word) }
+  }
+}
+
 pub fn Sheet.gaps(self, word: Word) -> Int { word.squares.count(square => @letters[square] == '.') }
 
 pub fn Sheet.is_full(self, word: Word) -> Bool { @gaps(word) == 0 }

@@ -2,7 +2,7 @@
 import server/scenarios { Reply, TestClient }
 import ./model { Step }
 import ./paper { Paper }
-import ./scenes { fill_in, show_square, sign_up, take_hint }
+import ./scenes { fill_in, pass_on, show_square, sign_up, take_hint, take_pass_back }
 
 // `other_path` is a further puzzle, which they share. Its advice draws on their records.
 pub type Twins {
@@ -48,6 +48,8 @@ pub fn Twins.play(self, step: Step) {
       @compare((solver, path) => solver.post("{path}/nudge", ""))
       @compare((solver, _) => solver.post("{@other_path}/nudge", ""))
     }
+    :pass => @compare((solver, path) => pass_on(solver, path, word.label))
+    :take_back => @compare((solver, path) => take_pass_back(solver, path, word.label))
     :ask_why => if not @has_guessed_a_secret() {
       @compare((solver, path) => solver.post("{path}/stuck", ""))
     }
