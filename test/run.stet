@@ -73,6 +73,11 @@ fn main() {
   }
 
   // Each of these fails unless it gets a 2xx.
+  for clue in sent.clues {
+    _ = api.request("/puzzles/{id}/entries/{clue.entry}/passed", web.Request { method: "PUT" })
+  }
+
+  _ = api.request("/puzzles/{id}/entries/1-down/passed", web.Request { method: "DELETE" })
   _ = api.request("/puzzles/{id}/entries/1-across/hints/1", web.Request { method: "PUT" })
   _ = api.request("/puzzles/{id}/entries/1-across/revealed/1", web.Request { method: "PUT" })
   for route in ["nudge", "stuck"] { _ = api.post("/puzzles/{id}/{route}", :empty) }
