@@ -269,16 +269,46 @@ pub fn Attempt.pass_on(edit self, label: Label) {
 
 pub fn Attempt.end_pass(edit self, label: Label) { @passes.retain(other => other != label) }
 
+// Her letters and her help are as they were.
+pub spec fn Attempt.differs_only_in_passes(self, earlier: Attempt) -> Bool {
+  identical(self, Attempt { ..earlier, passes: @passes, ever_passed: @ever_passed })
+}
+
+pub spec fn Attempt.with_passes_of(self, other: Attempt) -> Attempt {
+  Attempt { ..self, passes: other.passes }
+}
+
+spec fn letter_in(marks: [Mark], square: Square) -> u8 {
+  if marks.get(square) is some(:entered(letter) | :revealed(letter)) { letter } else { '.' }
+}
+
+spec fn is_rewritten(entry: Entry, earlier: [Mark], later: [Mark]) -> Bool {
+  any square in entry.squares { letter_in(later, square) != letter_in(earlier, square) }
+}
+
+// She has her earlier passes, in their order, but for those on entries whose letters have changed.
+pub spec fn Attempt.keeps_untouched_passes(self, earlier: Attempt, entries: [Entry]) -> Bool {
+  @passes == earlier.passes.filter(label => {
+    not any entry in entries {
+      entry.label == label and is_rewritten(entry, earlier.marks, @marks)
+    }
+  })
+}
+
 // Revealing a letter that she had already entered doesn't change it.
 fn Attempt.has_same_letters(self, earlier: Attempt, entry: Entry) -> Bool {
+  claim result == not is_rewritten(entry, earlier.marks, @marks)
+
   entry.squares.all(square => @marks[square].letter() == earlier.marks[square].letter())
 }
 
 // A move that can change a letter has to call this, or `State.rules` refuses to save it.
 pub fn Attempt.end_passes_changed_since(edit self, earlier: Attempt, entries: [Entry]) {
-  for entry in entries {
-    if not @has_same_letters(earlier, entry) { @end_pass(entry.label) }
-  }
+  claim if old @passes == earlier.passes { @keeps_untouched_passes(earlier, entries) }
+
+  @passes = @passes.filter(label => {
+    entries.all(entry => entry.label != label or @has_same_letters(earlier, entry))
+  })
 }
 
 // Returns whether a pass in `earlier` has outlasted a change to its entry's letters or hints.

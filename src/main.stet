@@ -11,6 +11,12 @@
 // - Her record, a suggestion or a nudge lets on whether her letters are right. A claim below lists
 //   all that may check them.
 // - A finished entry is suggested. `moves.advice` can't be given one.
+// - She's sent to a passed clue while there's another to try. `moves.suggest` claims otherwise.
+// - A pass outlasts a change to its entry's letters or hints. `State.rules` refuses that.
+// - A pass ends early. Each move claims which passes it leaves, and claims below limit what else
+//   can end one.
+// - Passing changes her letters, her hints or her credit, or tells her whether a letter is right.
+//   Its two moves claim that they change only her passes, and secrecy.stet covers their replies.
 // - Someone else sees or changes her letters. access.stet and `State.rules` refuse that.
 // - She's told that a right entry is wrong, or is shown a wrong one ahead of a worse one.
 //   `blockers.worst` claims that she isn't.
@@ -75,6 +81,17 @@ claim never uses Solution.new except [Submission.to_puzzle]
 // No other route can try letters or take hints, even on a copy of her attempt that it doesn't save.
 claim never uses Attempt.write except [solving.fill_in]
 claim never uses Attempt.take_next_hint except [coaching.give_hint, coaching.nudge]
+
+// Only she makes a pass or takes it back. Otherwise it takes a hint or a letter to end one.
+claim never uses Attempt.pass_on except [coaching.pass_on]
+
+claim never uses Attempt.end_pass except [
+  Attempt.pass_on,
+  coaching.take_pass_back,
+  Attempt.take_next_hint,
+]
+
+claim never uses Attempt.end_passes_changed_since except [moves.fill_in, moves.reveal_square]
 
 fn add_routes(edit router: http.Router<Text>) {
   accounts.add_routes(edit router)

@@ -13,6 +13,9 @@ import ./views { EntryView, PuzzleView }
 
 // Anything but a letter erases its square.
 pub fn fill_in(puzzle: Puzzle, edit attempt: Attempt, entry: Entry, letters: Str) -> PuzzleView {
+  claim if succeeds { attempt.keeps_untouched_passes(old attempt, puzzle.entries) }
+  claim if fails { attempt.passes == old attempt.passes }
+
   length = entry.squares.size
   error.check(letters.size == length, "the entry has {length} squares", code: "wrong_length")
   earlier = copy attempt
@@ -27,6 +30,13 @@ pub fn take_hint(puzzle: Puzzle, edit attempt: Attempt, entry: Entry, level: Int
   claim succeeds == (1 <= level <= entry.hints.levels() and level <= taken + 1)
   claim if succeeds { attempt.hint_level(entry.label) == max(taken, level) }
   claim if succeeds { result.hints.size == max(taken, level) }
+
+  // Only a hint that she hadn't had ends a pass.
+  claim if succeeds and level > taken {
+    attempt.passes == (old attempt).passes.filter(label => label != entry.label)
+  } else {
+    attempt.passes == old attempt.passes
+  }
 
   if not (1 <= level <= entry.hints.levels()) { fail error.not_found() }
   next = attempt.hint_level(entry.label) + 1
@@ -48,8 +58,11 @@ pub fn reveal_square(
   claim succeeds == (1 <= position <= entry.squares.size)
   claim if succeeds { attempt.is_revealed(entry.squares[position - 1]) }
   claim if succeeds {
-    attempt.differs_only_at(old attempt, entry.squares[position - 1])
+    attempt.with_passes_of(old attempt).differs_only_at(old attempt, entry.squares[position - 1])
   }
+
+  claim if succeeds { attempt.keeps_untouched_passes(old attempt, puzzle.entries) }
+  claim if fails { attempt.passes == old attempt.passes }
 
   if not (1 <= position <= entry.squares.size) { fail error.not_found() }
   square = entry.squares[position - 1]
@@ -72,6 +85,8 @@ pub fn ask_why(puzzle: Puzzle, edit attempt: Attempt) -> Explanation {
   } else {
     result.blocks == 0 and identical(attempt, old attempt)
   }
+
+  claim attempt.passes == old attempt.passes
 
   found = blockers.worst(puzzle, attempt) else return Explanation { wrong_entry: none, blocks: 0 }
   attempt.tell_wrong(found)
@@ -97,11 +112,27 @@ pub fn suggest(puzzle: Puzzle, attempt: Attempt, take record: Record) -> Advice 
   claim any suggestions.next(_, _, _) returned next { result.label() == next?.label }
   claim (result.suggestion is none) == puzzle.entries.all(entry => attempt.has_finished(entry))
 
+  // She's never sent back to a clue that she has passed on while there's another to try.
+  claim if result.suggestion is some(sent) and attempt.passes.has(sent.entry.value.entry) {
+    every entry in puzzle.entries {
+      attempt.passes.has(entry.label) or not attempt.has_gap(entry)
+    }
+  }
+
   record.add_finished(puzzle, attempt)
   advice(puzzle, attempt, record, suggestions.next(puzzle.entries, attempt, record))
 }
 
 pub fn pass_on(puzzle: Puzzle, edit attempt: Attempt, entry: Entry, take record: Record) -> Advice {
+  claim succeeds == (old attempt).has_gap(entry)
+  claim attempt.differs_only_in_passes(old attempt)
+  claim if succeeds {
+    attempt.passes == (old attempt).passes.filter(label => label != entry.label) + [entry.label]
+      and identical(result, suggest(puzzle, attempt, old record))
+  } else {
+    identical(attempt, old attempt)
+  }
+
   if attempt.has_finished(entry) {
     fail error.conflict("a finished entry can't be passed on", code: "finished")
   }
@@ -116,6 +147,10 @@ pub fn take_pass_back(
   entry: Entry,
   take record: Record,
 ) -> Advice {
+  claim attempt.differs_only_in_passes(old attempt)
+  claim attempt.passes == (old attempt).passes.filter(label => label != entry.label)
+  claim identical(result, suggest(puzzle, attempt, old record))
+
   attempt.end_pass(entry.label)
   suggest(puzzle, attempt, record)
 }
@@ -138,6 +173,8 @@ pub fn nudge(puzzle: Puzzle, edit attempt: Attempt, take record: Record) -> Advi
   claim if result.suggestion is some(sent) {
     sent.entry.value.hints.size == attempt.hint_level(sent.entry.value.entry)
   }
+
+  claim attempt.passes == (old attempt).passes.filter(label => result.label() != label)
 
   record.add_finished(puzzle, attempt)
   chosen = suggestions.to_nudge(puzzle.entries, attempt, record)

@@ -65,6 +65,36 @@ fn nudged(puzzle: Puzzle, attempt: Attempt, record: Record) -> Outcome<moves.Adv
   outcome(attempt, own => moves.nudge(puzzle, edit own, record))
 }
 
+pub fn pass_hides_answers(
+  puzzle: Puzzle,
+  solution: Solution,
+  attempt: Attempt,
+  entry: Entry,
+  record: Record,
+) -> ProofOnly<Bool> fails nothing {
+  claim result
+
+  twin = Puzzle { ..puzzle, solution }
+  first = outcome(attempt, own => moves.pass_on(puzzle, edit own, entry, record))
+  second = outcome(attempt, own => moves.pass_on(twin, edit own, entry, record))
+  proof_only(identical(first, second))
+}
+
+pub fn taking_back_hides_answers(
+  puzzle: Puzzle,
+  solution: Solution,
+  attempt: Attempt,
+  entry: Entry,
+  record: Record,
+) -> ProofOnly<Bool> fails nothing {
+  claim result
+
+  twin = Puzzle { ..puzzle, solution }
+  first = outcome(attempt, own => moves.take_pass_back(puzzle, edit own, entry, record))
+  second = outcome(attempt, own => moves.take_pass_back(twin, edit own, entry, record))
+  proof_only(identical(first, second))
+}
+
 pub fn hint_hides_answers(
   puzzle: Puzzle,
   solution: Solution,

@@ -93,6 +93,14 @@ pub fn best(entries: [Entry], attempt: Attempt, record: Record) -> Entry? {
 
 // Returns the best entry that isn't passed, or else the one that she passed on longest ago.
 pub fn next(entries: [Entry], attempt: Attempt, record: Record) -> Entry? {
+  claim (result is none) == every entry in entries { not attempt.has_gap(entry) }
+  claim if result is some(chosen) { entries.has(chosen) and attempt.has_gap(chosen) }
+  claim if result is some(chosen) {
+    every rival in entries {
+      if attempt.has_gap(rival) { may_suggest_before(chosen, rival, attempt, record) }
+    }
+  }
+
   not_passed = entries.filter(entry => not attempt.is_passed(entry.label))
   best(not_passed, attempt, record)
     else entries
@@ -100,9 +108,30 @@ pub fn next(entries: [Entry], attempt: Attempt, record: Record) -> Entry? {
       .min_by(entry => attempt.older_passes(entry.label))
 }
 
+spec fn may_suggest_before(entry: Entry, rival: Entry, attempt: Attempt, record: Record) -> Bool {
+  match (attempt.passes.find(entry.label), attempt.passes.find(rival.label)) {
+    (none, none) => scores_as_well(entry, rival, attempt, record)
+    (none, some(_)) => true
+    (some(_), none) => false
+    (some(at), some(rival_at)) => at <= rival_at
+  }
+}
+
+spec fn scores_as_well(entry: Entry, rival: Entry, attempt: Attempt, record: Record) -> Bool {
+  prospect_of(entry, attempt, record).score() >= prospect_of(rival, attempt, record).score()
+}
+
 // A hint is best spent on a clue that she has tried and couldn't get. But if she passed on it after
 // a hint, she has walked away from that ladder, so it comes last.
 pub fn to_nudge(entries: [Entry], attempt: Attempt, record: Record) -> Entry? {
+  claim (result is none) == every entry in entries { not can_nudge(entry, attempt) }
+  claim if result is some(chosen) { entries.has(chosen) and can_nudge(chosen, attempt) }
+  claim if result is some(chosen) {
+    every rival in entries {
+      if can_nudge(rival, attempt) { may_nudge_before(chosen, rival, attempt, record) }
+    }
+  }
+
   entries
     .filter(entry => attempt.has_hint_left(entry) and not attempt.has_finished(entry))
     .min_by(entry => {
@@ -114,4 +143,20 @@ pub fn to_nudge(entries: [Entry], attempt: Attempt, record: Record) -> Entry? {
         (true, _) => (3, hints, attempt.older_passes(entry.label))
       }
     })
+}
+
+spec fn can_nudge(entry: Entry, attempt: Attempt) -> Bool {
+  attempt.has_gap(entry) and attempt.hint_level(entry.label) < entry.hints.levels()
+}
+
+spec fn may_nudge_before(entry: Entry, rival: Entry, attempt: Attempt, record: Record) -> Bool {
+  (hints, rival_hints) = (attempt.hint_level(entry.label), attempt.hint_level(rival.label))
+  match (attempt.passes.find(entry.label), attempt.passes.find(rival.label)) {
+    (none, none) => scores_as_well(entry, rival, attempt, record)
+    (none, some(_)) => rival_hints > 0
+    (some(_), none) => hints == 0
+    (some(_), some(_)) if hints != rival_hints => hints < rival_hints
+    (some(_), some(_)) if hints == 0 => scores_as_well(entry, rival, attempt, record)
+    (some(at), some(rival_at)) => at <= rival_at
+  }
 }

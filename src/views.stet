@@ -31,6 +31,7 @@ pub fn of_entry(puzzle: Puzzle, attempt: Attempt, entry: Entry) -> EntryView {
   claim result.letters.size == entry.squares.size
   claim every at, square in entry.squares { shows(result.letters[at], attempt.marks[square]) }
   claim result.hints == entry.hints.up_to(attempt.hint_level(entry.label))
+  claim result.passed == attempt.passes.has(entry.label)
 
   var revealed = List<Int>()
   for at, square in entry.squares {
