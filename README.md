@@ -1,6 +1,6 @@
 # A Nudge for the Crossword
 
-An HTTP service that coaches a stuck solver. It keeps her letters, picks the clue to try next, gives the gentlest hint that she hasn't had, and finds the wrong entry that's most in her way. Setters see which clues needed help.
+An HTTP service that coaches a stuck solver. It keeps her letters, picks the clue to try next, lets her pass on one and come back to it, gives the gentlest hint that she hasn't had, and finds the wrong entry that's most in her way. Setters see which clues needed help.
 
 ## Running it
 
@@ -22,6 +22,8 @@ Submit a puzzle, and put its id in `ID`:
 
 Then solve it:
 
+    api /puzzles/$ID/entries/1-across/passed -X PUT     # It suggests 1-down instead.
+    api /puzzles/$ID/entries/1-across/passed -X DELETE  # It suggests 1-across again.
     api /puzzles/$ID/nudge -X POST
     api /puzzles/$ID/entries/1-across -X PUT --json '{"letters": "RAT"}'
     api /puzzles/$ID/next
@@ -39,14 +41,21 @@ Then solve it:
 | `GET /puzzles/:id` | The clues, her letters and the hints that she has taken. Once it's `solved`, it lists the entries `solved_unaided` |
 | `PUT /puzzles/:id/entries/:entry` | Saves `letters`, one for each square, with `.` for an empty one |
 | `GET /puzzles/:id/next` | The `suggestion`, or null if the grid is full. It doesn't count as help |
+| `PUT /puzzles/:id/entries/:entry/passed` | Passes on an entry, or makes it her most recent pass, and replies as `next` now would. A finished entry gets 409 `finished` |
+| `DELETE /puzzles/:id/entries/:entry/passed` | Takes back the pass, if there is one, and replies as `next` now would |
 | `POST /puzzles/:id/nudge` | A `suggestion` with its next hint, or null if no unfinished entry has one. Send an `Idempotency-Key` header to make a retry safe |
 | `PUT /puzzles/:id/entries/:entry/hints/:level` | Takes a hint. Levels start at 1, and skipping one gets 409 |
 | `PUT /puzzles/:id/entries/:entry/revealed/:position` | Reveals one square of the entry, counting from 1 |
 | `POST /puzzles/:id/stuck` | The `wrong_entry` and how many it `blocks`, or null if no letter is wrong |
 | `GET /record` | How many clues of each type she has tried, and solved unaided |
-| `GET /puzzles/:id/report` | For the setter alone: how many solvers needed help with each clue, and what kind |
+| `GET /puzzles/:id/report` | For the setter alone: how many solvers needed help with each clue, what kind, and how many have ever `passed` on it |
 
 An entry has had help if she took a hint for it, was told that it's wrong, or had any of its squares revealed. Errors are `{"error": code, "message": text}`.
+
+Every entry that she's shown says whether it's `passed`. A pass lasts until she takes it back, the entry's letters change from either direction, or she gets a new hint for it. Passing isn't help, but it does start the puzzle. `next` skips passed entries until no other is unfinished, and then suggests the one passed longest ago. A nudge chooses from the first of these that has an unfinished entry with a hint left:
+1. Passed entries that have had no hint, by score.
+2. Entries that aren't passed, by score.
+3. Passed entries that have had a hint, by the fewest hints and then the oldest pass.
 
 Her record takes her letters on trust, so that she can't test a guess with it. It counts an entry as solved unaided once it's finished with no help. That credits a wrong entry until she's told of it. A solved puzzle's list and the setter's report credit only right entries.
 
@@ -54,13 +63,13 @@ Her record takes her letters on trust, so that she can't test a guess with it. I
 
 A write that's sent again within a day under the same `Idempotency-Key` isn't done twice. It gets the first reply, or the puzzle as it is now if that reply was over 16 KiB. A member may use 10,000 keys a day, and then gets 429 for a new one.
 
-A grid is up to 25 by 25 capital letters, with `#` for a block, and is numbered as in a newspaper. Each run of two or more letters needs a clue and 1 to 5 hints, gentlest first, of up to 400 bytes each. Its type is `definition`, `fill_in_the_blank`, `trivia`, `pun`, `anagram`, `charade`, `container`, `deletion`, `hidden`, `homophone`, `reversal`, `double_definition`, `cryptic_definition` or `other`. A puzzle's JSON may be up to 2 MiB, counting its escapes. A member may submit 200,000 clues and start 10,000 puzzles. All the data has to fit in memory.
+A grid is up to 25 by 25 capital letters, with `#` for a block, and is numbered as in a newspaper. Each run of two or more letters needs a clue and 1 to 5 hints, gentlest first, of up to 400 bytes each. Its type is `definition`, `fill_in_the_blank`, `trivia`, `pun`, `anagram`, `charade`, `container`, `deletion`, `hidden`, `homophone`, `reversal`, `double_definition`, `cryptic_definition` or `other`. A puzzle's JSON may be up to 2 MiB, counting its escapes. A member may submit 200,000 clues and start 10,000 puzzles. All the data has to fit in memory. Data from before passing still loads, but that version won't start on data that has a pass.
 
 ## What's proved, and what isn't
 
 **No letter is given away.**
 - Proved: only the reveal route reads a letter of the answers, and it reveals just the square that she named. The grid that she's shown has the puzzle's shape and her own letters.
-- Proved in src/secrecy.stet, refusals included: with other answers, a suggestion, a nudge, a hint or what a puzzle adds to her record would be the same. So would her view of the puzzle and the reply to writing or revealing, unless the square that she asked for differs or just one of the two is solved. "Why am I stuck" depends on the answers only through which of her letters are right.
+- Proved in src/secrecy.stet, refusals included: with other answers, a suggestion, a nudge, a hint, passing, taking a pass back or what a puzzle adds to her record would be the same. So would her view of the puzzle and the reply to writing or revealing, unless the square that she asked for differs or just one of the two is solved. "Why am I stuck" depends on the answers only through which of her letters are right.
 - Proved: her record, suggestions and nudges never check her letters, in any puzzle. Nothing checks them but her view of the puzzle, "why am I stuck" and the setter's report.
 - Only tested: that the handlers send those replies and nothing more, and that a clue or a hint that spells out its own answer is refused. Nothing else is checked about what a setter's words give away, and nothing about how long a reply takes.
 
@@ -75,15 +84,22 @@ A grid is up to 25 by 25 capital letters, with `#` for a block, and is numbered 
 - Only tested: finding the attempts to add up, and the report's counts of help.
 
 **A finished entry is never suggested.**
-- Proved: the entry in a suggestion or a nudge has an empty square, and no unfinished candidate scores higher. A suggestion is null exactly when every entry is finished. More filled crossings, more openings, or more successes in as many tries never lower a score.
-- Only tested: the score's exact weights, the counts and the record that go into it, its ties, and which entries are the candidates.
+- Proved: the entry in a suggestion or a nudge has an empty square, and no other that it could name comes ahead of it by the rules above for passes and scores. A suggestion is null exactly when every entry is finished. More filled crossings, more openings, or more successes in as many tries never lower a score.
+- Only tested: the score's exact weights, the counts and the record that go into it, and its ties.
+
+**A pass lasts just as long as it should, and costs nothing.**
+- Proved: a suggestion names a passed entry only if every unfinished one is passed.
+- Proved for every route: no pass outlasts a change to its entry's letters or hints, and that she once passed on an entry is never forgotten while she's a member.
+- Proved: writing or revealing ends just the passes of the entries whose letters change, a new hint or taking a pass back ends just that entry's, and asking why she's stuck or a refused move ends none. The rest keep their order.
+- Proved: a pass is accepted exactly when the entry has an empty square, and becomes her most recent. Making one or taking it back changes nothing in her attempt but her passes, and never checks her letters.
+- Only tested: the report's counts of passes, that passes don't change a score, and that they survive crashes, retries and requests that are sent at once.
 
 **The entry that's blamed is the worst.**
 - Proved: one is named exactly when an entry has a wrong letter. It has one, no such entry blocks more, ties go as NOTES.md says, `blocks` is how many it blocks, and it counts as help with that entry.
 - Only tested: that it counts against no other entry, and that if she writes one whole entry wrong and the rest right, that's the one named, unless its only wrong letter is shared.
 
 **Her letters are kept, and are hers.**
-- Proved for every route: only she changes her attempts, none is started without a letter or help, and a published puzzle never changes.
+- Proved for every route: only she changes her attempts, none is started without a letter, help or a pass, and a published puzzle never changes.
 - Proved: an attempt is only read for its solver, or for a report to its puzzle's setter. Writing letters to an entry's squares changes no others, puts each letter in its square unless that's revealed, and is refused only for contradicting a revealed letter.
 - Proved: loading finds the attempt that she saved, no move succeeds without calling the save, and the save stores any attempt that has changed.
 - Only tested: turning her letters into capitals, that the save is given the attempt that the move left, that a report shows no letters, and that letters survive crashes and requests that are sent at once.
