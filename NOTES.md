@@ -1,7 +1,7 @@
 # Notes
 
 ## Open questions
-None.
+- Should an undo take back a square that she has had revealed since the write? The ticket puts back each square that the write changed, whatever she has asked for since. But a revealed square stays revealed, and rule 3 rests on that. So an undo leaves that square, as erasing does, and puts back the others. If there are no others, it still gets 200 and is used up.
 
 ## What must always hold
 1. I'm never shown a letter that I haven't entered or asked to see.
@@ -16,6 +16,8 @@ None.
 10. `next` never sends me to a clue that's passed while there's an unfinished one that isn't.
 11. My pass lasts until I take it back, that entry's letters change or I get a new hint for it, and no longer.
 12. Passing never changes my letters, my hints or my credit, and never lets on whether a letter is right.
+13. If I undo straight after a write that changed my grid, I have the grid that I had before it.
+14. An undo changes no square that my last write didn't change.
 
 ## Other rules
 - An entry is finished once every square has a letter, even a wrong one.
@@ -32,6 +34,7 @@ None.
 - A nudge skips entries that have no hints left. A second nudge may stay on the same clue, up to its strongest hint, unless she passes on it and another comes first.
 - Only the letters count toward ending a pass. Writing the same letters again, revealing a letter that she already has, or being told that the entry is wrong leaves it passed.
 - Passing on an entry again makes it her most recent pass, but a retry under the same `Idempotency-Key` doesn't, and doesn't bring back a pass that has ended.
+- An undo ends the passes of the entries whose letters it changes, and doesn't bring back one that the write ended.
 - A published puzzle can't be corrected or withdrawn, and stays even if its setter leaves.
 - A puzzle is started, for her limit and for its report, once she has entered a letter, had help or passed, even if she takes the letter or the pass back. A report leaves out the setter, and members who have left.
 - The setter key is checked after the token and before the puzzle, so a bad puzzle without it gets 403. A retry under an `Idempotency-Key` needs it too. A `Setter-Key` header that's sent twice is a wrong key.
