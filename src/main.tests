@@ -976,3 +976,18 @@ test "a report counts her passes once, from her first until she leaves" with sce
     expect sam.get(report).int_at("solvers") == 0 and pass_counts(sam.get(report)) == [0, 0, 0, 0]
   })
 }
+
+// The last version without undo saved these files in a scene, and sent Ann this view. She had
+// written CAT in 1-across and taken hint 1 of 1-down. Bo had passed on 2-down.
+const files_before_undo = embed "before_undo/data/"
+const view_before_undo: [u8] = embed "before_undo/view.json"
+
+test "data from before undo still loads" with scenarios {
+  scenarios.run(main, autostart: false, () => {
+    for (name, contents) in files_before_undo { scenarios.write_file("data/{name}", contents) }
+    start([])
+    (ann, path) = (log_in("ann"), "/puzzles/0668a13e0953f0c6a21b6cb814e6fd44")
+    expect ann.get(path).body == view_before_undo.utf8_lossy()
+    expect passed(log_in("bo"), path) == ["2-down"]
+  })
+}

@@ -1,0 +1,1 @@
+{"title":"Sample","solved":false,"grid":["CAT",".#.","..."],"entries":[{"entry":"1-across","row":1,"column":1,"length":3,"clue":"Clue 1-across","type":"definition","letters":"CAT","finished":true,"passed":false,"revealed":[],"hints":[],"hints_left":3},{"entry":"1-down","row":1,"column":1,"length":3,"clue":"Clue 1-down","type":"definition","letters":"C..","finished":false,"passed":false,"revealed":[],"hints":["Gentle 1-down"],"hints_left":2},{"entry":"2-down","row":1,"column":3,"length":3,"clue":"Clue 2-down","type":"definition","letters":"T..","finished":false,"passed":false,"revealed":[],"hints":[],"hints_left":3},{"entry":"3-across","row":3,"column":1,"length":3,"clue":"Clue 3-across","type":"definition","letters":"...","finished":false,"passed":false,"revealed":[],"hints":[],"hints_left":3}]}
