@@ -20,6 +20,9 @@ pub type Attempt {
   told_wrong: Set<Label> = Set(),
   pub readonly passes: List<Label> = [],  // Those that haven't ended, from the oldest.
   ever_passed: Set<Label> = Set(),
+
+  // The squares that her last write changed, and what they held. It's empty once that's undone.
+  pub readonly overwritten: Map<Square, Mark> = Map(),
 }
 
 pub Attempt is store.Row
@@ -147,6 +150,25 @@ spec fn Attempt.has_written(self, squares: [Square], capitals: [u8], count: Int)
       }
     }
   }
+}
+
+// A write that changed nothing doesn't count, so she can still undo the one before it.
+pub fn Attempt.remember_write_since(edit self, earlier: Attempt) {
+  var changed = Map<Square, Mark>()
+  for square, mark in earlier.marks {
+    if @marks[square] != mark { changed[square] = mark }
+  }
+
+  if not changed.is_empty() { @overwritten = changed }
+}
+
+// A square that has been revealed since the write stays revealed, or it could count as unaided.
+pub fn Attempt.undo_write(edit self) {
+  for square, mark in @overwritten {
+    if not @is_revealed(square) { @marks[square] = mark }
+  }
+
+  @overwritten = Map()
 }
 
 pub fn Attempt.reveal_square(edit self, puzzle: Puzzle, square: Square) {

@@ -91,7 +91,11 @@ claim never uses Attempt.end_pass except [
   Attempt.take_next_hint,
 ]
 
-claim never uses Attempt.end_passes_changed_since except [moves.fill_in, moves.reveal_square]
+claim never uses Attempt.end_passes_changed_since except [
+  moves.fill_in,
+  moves.undo,
+  moves.reveal_square,
+]
 
 fn add_routes(edit router: http.Router<Text>) {
   accounts.add_routes(edit router)

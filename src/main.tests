@@ -11,8 +11,8 @@ import ./model { Model, Step }
 import ./paper { Paper, Shape }
 import ./samples
 import ./scenes {
-  fill_in, log_in, pass_on, passed, publish, ring_answers, show_square, sign_up, suggested,
-  take_hint, take_pass_back,
+  fill_in, fill_in_all, grid_of, is_nothing_to_undo, log_in, pass_on, passed, publish, ring_answers,
+  show_square, sign_up, suggested, take_hint, take_pass_back, undo,
 }
 import ./submission { Submission }
 import ./twins { Twins }
@@ -207,8 +207,8 @@ test "she's told which entry is wrong, but not what it should be" with scenarios
 }
 
 // Asks why she's stuck, once she has written these entries in order.
-fn blamed_after(solver: TestClient, path: Str, written: [(Str, Str)]) -> Text {
-  for (entry, letters) in written { expect fill_in(solver, path, entry, letters).status() == 200 }
+fn blamed_after(solver: TestClient, path: Str, written: [(Text, Text)]) -> Text {
+  fill_in_all(solver, path, written)
   told = solver.post("{path}/stuck", "")
   "{told.text_at("wrong_entry.entry")} blocks {told.int_at("blocks")}"
 }
@@ -424,6 +424,8 @@ fn set_up_customer(name: Str) -> Customer {
 }
 
 fn try_everything(solver: TestClient, path: Str) {
+  expect fill_in(solver, path, "2-down", "ZZZ").status() == 200
+  expect undo(solver, path).status() == 200
   expect fill_in(solver, path, "3-across", "ZZZ").status() == 200
   expect take_hint(solver, path, "1-across", 1).status() == 200
   expect show_square(solver, path, "1-across", 1).status() == 200
@@ -613,11 +615,15 @@ test "on every route, a key stores under 20 KB, and a retry gets the same reply"
     (ann, path) = (sign_up("ann"), publish(sign_up("sam"), wordy_puzzle()))
     body = json.object().put("letters", "Z".repeat(24) + ".").finish()
     for level in 1..=4 { _ = take_hint(ann, path, "1-across", level) }
-    _ = ann.put("{path}/entries/1-across", body)
 
     for key, (method, pattern) in scenarios.served_routes() {
       rest = pattern.strip_prefix("/puzzles/:id") else continue
       target = path + scenarios.fill_in_path(rest.replace(":entry", "1-across"), ["1"])[0]
+
+      // An undo takes these letters back, and "why am I stuck" needs them for its longest reply.
+      _ = ann.put("{path}/entries/1-across", body)
+      expect ann.get(path).text_at("grid.0").contains("Z")
+
       (keyed, before) = (ann.with_header("idempotency-key", "{key}"), stored_bytes())
       (first, retry) = (keyed.call(method, target, body), keyed.call(method, target, body))
       expect first.status() == if rest == "/report" { 403 } else { 200 }
@@ -774,11 +780,15 @@ test "data from before passing still loads, with her letters and her help" with 
   })
 }
 
-// This is `with_ring`, with three hints for each clue.
-fn with_hard_ring(scene: fn(TestClient, Str)) {
+// Returns the ring, with three hints for each clue.
+fn hard_ring() -> Submission {
   var sent = samples.ring()
   for edit clue in sent.clues { clue.hints = clue.hints + ["Strongest {clue.entry}"] }
-  with_server(() => scene(sign_up("ann"), publish(sign_up("sam"), sent)))
+  sent
+}
+
+fn with_hard_ring(scene: fn(TestClient, Str)) {
+  with_server(() => scene(sign_up("ann"), publish(sign_up("sam"), hard_ring())))
 }
 
 test "a pass sends her to another clue, is kept between rides, and is hers alone" with scenarios {
@@ -982,12 +992,169 @@ test "a report counts her passes once, from her first until she leaves" with sce
 const files_before_undo = embed "before_undo/data/"
 const view_before_undo: [u8] = embed "before_undo/view.json"
 
-test "data from before undo still loads" with scenarios {
+test "data from before undo still loads, with nothing to undo until she writes" with scenarios {
   scenarios.run(main, autostart: false, () => {
     for (name, contents) in files_before_undo { scenarios.write_file("data/{name}", contents) }
     start([])
     (ann, path) = (log_in("ann"), "/puzzles/0668a13e0953f0c6a21b6cb814e6fd44")
     expect ann.get(path).body == view_before_undo.utf8_lossy()
     expect passed(log_in("bo"), path) == ["2-down"]
+
+    expect is_nothing_to_undo(undo(ann, path))
+    expect grid_of(fill_in(ann, path, "1-down", "BOW")) == "BAT O#. W.."
+    expect grid_of(undo(ann, path)) == "CAT .#. ..."
+  })
+}
+
+test "an undo gives back the letters that a misplaced word overwrote, once" with scenarios {
+  with_hard_ring((ann, path) => {
+    fill_in_all(ann, path, [("1-down", "COW"), ("2-down", "TUB"), ("1-across", "WEB")])
+    undone = undo(ann, path)
+    expect grid_of(undone) == "C.T O#U W.B"
+    expect suggested(ann.get("{path}/next")) == "1-across"
+    expect is_nothing_to_undo(undo(ann, path)) and ann.get(path).body == undone.body
+  })
+}
+
+test "clearing an entry can be undone, but being told that it's wrong can't" with scenarios {
+  with_hard_ring((ann, path) => {
+    fill_in_all(ann, path, ring_answers[1..])
+    expect blamed_after(ann, path, [("1-across", "CUT")]) == "1-across blocks 0"
+    expect grid_of(fill_in(ann, path, "1-across", "...")) == "... O#U WEB"
+    expect grid_of(undo(ann, path)) == "CUT O#U WEB"
+    mended = fill_in(ann, path, "1-across", "CAT")
+    expect mended.json_at("solved") == "true"
+    expect mended.json_at("solved_unaided") == `["1-down","2-down","3-across"]`
+  })
+}
+
+test "an undo passes over a hint, a refused write and one that changed nothing" with scenarios {
+  with_hard_ring((ann, path) => {
+    fill_in_all(ann, path, [("1-across", "CAT"), ("1-across", "cat")])
+    expect fill_in(ann, path, "1-down", "CO").status() == 400
+    expect take_hint(ann, path, "2-down", 1).status() == 200
+    undone = undo(ann, path)
+    expect grid_of(undone) == "... .#. ..."
+    expect undone.json_at("entries.2.hints") == `["Gentle 2-down"]`
+  })
+}
+
+test "an undo needs a token, a puzzle and a write, and isn't help" with scenarios {
+  with_hard_ring((ann, path) => {
+    sam = log_in("sam")
+    expect is_nothing_to_undo(undo(ann, path)) and sam.get("{path}/report").int_at("solvers") == 0
+    expect undo(anonymous(), path).status() == 401
+    expect undo(ann, "/puzzles/unknown").status() == 404
+
+    _ = fill_in(ann, path, "1-across", "CAT")
+    expect undo(ann, path).status() == 200
+    expect ann.get("/record").body == `{"types":[]}`
+    report = sam.get("{path}/report")
+    expect report.int_at("solvers") == 1
+    for at in 0..4 {
+      expect report.int_at("clues.{at}.solved_unaided") == 0
+      expect report.int_at("clues.{at}.needed_help") == 0
+    }
+  })
+}
+
+test "her last write is kept between rides, for each solver and each puzzle" with scenarios {
+  with_server(() => {
+    (ann, sam) = (sign_up("ann"), sign_up("sam"))
+    (first, second) = (publish(sam, hard_ring()), publish(sam, hard_ring()))
+    _ = fill_in(ann, first, "1-across", "CAT")
+    _ = fill_in(ann, second, "3-across", "WEB")
+    power_loss()
+    start([])
+    wait(day + 1h)
+    expect is_nothing_to_undo(undo(sign_up("bo"), first))
+    expect grid_of(undo(ann, first)) == "... .#. ..."
+    expect grid_of(ann.get(second)) == "... .#. WEB"
+    expect grid_of(undo(ann, second)) == "... .#. ..."
+  })
+}
+
+test "a late retry of an undo doesn't take back a later write" with scenarios {
+  with_hard_ring((ann, path) => {
+    keyed = ann.with_header("idempotency-key", "k")
+    _ = fill_in(ann, path, "1-across", "CAT")
+    first = undo(keyed, path)
+    _ = fill_in(ann, path, "3-across", "WEB")
+    retry = undo(keyed, path)
+    expect retry.status() == 200 and retry.body == first.body
+    expect grid_of(ann.get(path)) == "... .#. WEB"
+    expect grid_of(undo(ann, path)) == "... .#. ..."
+  })
+}
+
+test "in a large puzzle, a late retry neither undoes a later write nor redoes an undone one"
+    with scenarios {
+  with_server(() => {
+    (ann, path) = (sign_up("ann"), publish(sign_up("sam"), wordy_puzzle()))
+    writing = ann.with_header("idempotency-key", "write")
+    undoing = ann.with_header("idempotency-key", "undo")
+    _ = fill_in(writing, path, "1-across", "A".repeat(25))
+    emptied = undo(undoing, path)
+    latest = fill_in(ann, path, "1-down", "B".repeat(25))
+    expect undo(undoing, path).body == latest.body
+    expect fill_in(writing, path, "1-across", "A".repeat(25)).body == latest.body
+    expect undo(ann, path).body == emptied.body
+  })
+}
+
+test "an undo can unsolve a puzzle, or solve it" with scenarios {
+  with_hard_ring((ann, path) => {
+    fill_in_all(ann, path, ring_answers)
+    expect ann.get(path).json_at("solved") == "true"
+    unsolved = undo(ann, path)
+    expect grid_of(unsolved) == "CAT O#U W.B" and unsolved.json_at("solved") == "false"
+    expect suggested(ann.get("{path}/next")) == "3-across"
+
+    fill_in_all(ann, path, [("3-across", "WEB"), ("1-across", "BAT")])
+    solved = undo(ann, path)
+    expect solved.json_at("solved") == "true"
+    expect solved.json_at("solved_unaided") == `["1-across","1-down","2-down","3-across"]`
+  })
+}
+
+test "an undo leaves a square that was revealed after the write, and it's never unaided"
+    with scenarios {
+  (earlier, last) = (each(".U.", "CU.", "RU."), each("CAT", "BAT", "..."))
+  with_ring((ann, path) => {
+    fill_in_all(ann, path, [("1-across", earlier), ("1-across", last)])
+    _ = show_square(ann, path, "1-down", 1)
+    undone = undo(ann, path)
+    expect grid_of(undone) == "CU. .#. ..." and undone.json_at("entries.0.revealed") == "[1]"
+    fill_in_all(ann, path, ring_answers)
+    expect ann.get(path).json_at("solved_unaided") == `["2-down","3-across"]`
+  })
+}
+
+test "an undo is used up even if all its squares have been revealed" with scenarios {
+  with_ring((ann, path) => {
+    _ = fill_in(ann, path, "1-across", ".U.")
+    shown = show_square(ann, path, "1-across", 2)
+    expect undo(ann, path).body == shown.body
+    expect is_nothing_to_undo(undo(ann, path))
+  })
+}
+
+test "a write that's refused at its last square isn't the one that's undone" with scenarios {
+  with_ring((ann, path) => {
+    _ = show_square(ann, path, "1-across", 3)
+    _ = fill_in(ann, path, "3-across", "WEB")
+    expect fill_in(ann, path, "1-across", "CAR").status() == 409
+    expect grid_of(undo(ann, path)) == "..T .#. ..."
+  })
+}
+
+test "an undo ends the passes whose letters it changes, and brings none back" with scenarios {
+  with_ring((ann, path) => {
+    for entry in ["1-down", "3-across"] { _ = pass_on(ann, path, entry) }
+    _ = fill_in(ann, path, "1-across", "CAT")
+    _ = pass_on(ann, path, "2-down")
+    expect passed(ann, path) == ["2-down", "3-across"]
+    expect undo(ann, path).json_at("entries.2.passed") == "false"
+    expect passed(ann, path) == ["3-across"]
   })
 }

@@ -20,6 +20,18 @@ pub fn fill_in(puzzle: Puzzle, edit attempt: Attempt, entry: Entry, letters: Str
   error.check(letters.size == length, "the entry has {length} squares", code: "wrong_length")
   earlier = copy attempt
   attempt.write_all(entry.squares, letters.upper_ascii().bytes)
+  attempt.remember_write_since(earlier)
+  attempt.end_passes_changed_since(earlier, puzzle.entries)
+  views.of_puzzle(puzzle, attempt)
+}
+
+pub fn undo(puzzle: Puzzle, edit attempt: Attempt) -> PuzzleView {
+  if attempt.overwritten.is_empty() {
+    fail error.conflict("there's no write to undo", code: "nothing_to_undo")
+  }
+
+  earlier = copy attempt
+  attempt.undo_write()
   attempt.end_passes_changed_since(earlier, puzzle.entries)
   views.of_puzzle(puzzle, attempt)
 }

@@ -21,6 +21,23 @@ pub fn fill_in(solver: TestClient, path: Str, entry: Str, letters: Str) -> Reply
   solver.put("{path}/entries/{entry}", json.object().put("letters", letters).finish())
 }
 
+// Writes these entries in order.
+pub fn fill_in_all(solver: TestClient, path: Str, written: [(Text, Text)]) {
+  for (entry, letters) in written { expect fill_in(solver, path, entry, letters).status() == 200 }
+}
+
+pub fn undo(solver: TestClient, path: Str) -> Reply { solver.post("{path}/undo", "") }
+
+pub fn is_nothing_to_undo(reply: Reply) -> Bool {
+  reply.status() == 409 and reply.text_at("error") == "nothing_to_undo"
+}
+
+// Returns the rows of a view, as in "CAT O#U WEB".
+pub fn grid_of(reply: Reply) -> Text {
+  expect reply.status() == 200
+  List.filled_by(reply.int_at("grid.size"), row => reply.text_at("grid.{row}")).join(" ")
+}
+
 pub const ring_answers: List<(Text, Text)> = [
   ("1-across", "CAT"),
   ("1-down", "COW"),

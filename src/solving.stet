@@ -15,6 +15,7 @@ pub fn add_routes(edit router: http.Router<Text>) {
   router.read("GET /puzzles", list)
   router.read("GET /puzzles/:id", show)
   router.write("PUT /puzzles/:id/entries/:entry", fill_in)
+  router.write("POST /puzzles/:id/undo", undo)
 }
 
 type PageSize = Int where 1 <= it <= 200
@@ -95,4 +96,8 @@ pub fn fill_in(
   change_grid(caller, request, id, (puzzle, attempt) => {
     moves.fill_in(puzzle, edit attempt, puzzle.entry(entry), sent.letters)
   })
+}
+
+pub fn undo(caller: SignedIn<Text>, request: Request, id: Str) -> Response {
+  change_grid(caller, request, id, (puzzle, attempt) => moves.undo(puzzle, edit attempt))
 }
