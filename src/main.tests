@@ -553,6 +553,14 @@ test "rides that are full of passes agree with the model" with scenarios {
   ride([Paper(grids[seed % 3]), Paper(grids[(seed + 1) % 3])], steps)
 }
 
+test "rides that are full of undos agree with the model" with scenarios {
+  set_time_limit(120s)
+  (seed, grids) = (each(0..15), [full_grid, wide_grid, tall_grid])
+  var rng = random.new(seed)
+  steps = List.filled_by(120, _ => model.draw_bumpy_step(edit rng))
+  ride([Paper(grids[seed % 3]), Paper(grids[(seed + 1) % 3])], steps)
+}
+
 // After the steps, Ann finishes today's puzzle.
 fn ride(papers: [Paper; 2], steps: [Step]) {
   with_server(() => {
@@ -572,8 +580,10 @@ test "no ride tells her anything about the squares that she hasn't asked about" 
   squares = printed.words.flat_map(word => copy word.squares)
   secret = List.filled_by(1 + seed % 7, _ => squares[rng.below(squares.size)])
   var steps = List.filled_by(60, _ => model.draw_step(edit rng))
-  if each(false, true) {
-    steps = List.filled_by(60, _ => model.draw_stuck_step(edit rng))
+  match each(0..3) {
+    0 => {}
+    1 => steps = List.filled_by(60, _ => model.draw_stuck_step(edit rng))
+    else => steps = List.filled_by(60, _ => model.draw_bumpy_step(edit rng))
   }
 
   with_server(() => {
@@ -1156,5 +1166,46 @@ test "an undo ends the passes whose letters it changes, and brings none back" wi
     expect passed(ann, path) == ["2-down", "3-across"]
     expect undo(ann, path).json_at("entries.2.passed") == "false"
     expect passed(ann, path) == ["3-across"]
+  })
+}
+
+test "of two undos that are sent at once, just one is made" with scenarios {
+  with_ring((ann, path) => {
+    fill_in_all(ann, path, [("1-across", "CAT"), ("3-across", "WEB")])
+    replies = simulate(only: [], () => tasks.map_index(2, _ => undo(ann, path)))
+    expect replies.map(reply => reply.status()).sorted() == [200, 409]
+    expect grid_of(ann.get(path)) == "CAT .#. ..."
+  })
+}
+
+test "an undo that races a write takes back just one whole write" with scenarios {
+  with_ring((ann, path) => {
+    _ = fill_in(ann, path, "1-across", "CAT")
+    replies = simulate(only: [], () => tasks.map_index(2, i => {
+      if i == 0 { fill_in(ann, path, "1-down", "BOW") } else { undo(ann, path) }
+    }))
+
+    grids: List<Text> = [grid_of(replies[0]), grid_of(replies[1]), grid_of(ann.get(path))]
+    expect grids == ["BAT O#. W..", "CAT .#. ...", "CAT .#. ..."]
+      or grids == ["B.. O#. W..", "... .#. ...", "B.. O#. W.."]
+  })
+}
+
+test "whatever fails, a write is kept with its undo, or neither is" with scenarios {
+  with_ring((ann, path) => {
+    _ = fill_in(ann, path, "1-across", "CAT")
+    _ = simulate(() => fill_in(ann, path, "1-down", "BOW"))
+    was_kept = grid_of(ann.get(path)) != "CAT .#. ..."
+    expect grid_of(undo(ann, path)) == if was_kept { "CAT .#. ..." } else { "... .#. ..." }
+  })
+}
+
+test "whatever fails, an undo that's retried under its key is made once" with scenarios {
+  with_ring((ann, path) => {
+    fill_in_all(ann, path, [("1-across", "CAT"), ("1-down", "BOW")])
+    keyed = ann.with_header("idempotency-key", "k")
+    _ = simulate(() => undo(keyed, path))
+    expect grid_of(undo(keyed, path)) == "CAT .#. ..."
+    expect is_nothing_to_undo(undo(ann, path)) and grid_of(ann.get(path)) == "CAT .#. ..."
   })
 }

@@ -22,6 +22,7 @@ pub type Action =
   | ask_why
   | pass
   | take_back
+  | undo
 
 // `word` wraps round to fit the puzzle.
 pub data Step { member: Member, day: Day, word: u8, action: Action }
@@ -57,6 +58,17 @@ pub fn draw_stuck_step(edit rng: Rng) -> Step {
   }
 }
 
+// Often undoing, with reveals and passes between a write and its undo.
+pub fn draw_bumpy_step(edit rng: Rng) -> Step {
+  step = draw_step(edit rng)
+  match rng.below(12) {
+    0..=2 => Step { ..step, action: :undo }
+    3 | 4 => Step { ..step, action: :pass }
+    5 => Step { ..step, action: :show(rng.below(3) + 1) }
+    else => step
+  }
+}
+
 // `sheets` is by member and then by day.
 pub type Model {
   clients: List<TestClient>,
@@ -84,6 +96,7 @@ pub fn Model.play(edit self, step: Step) {
   @turn += 1
   match step.action {
     :write(strokes) => write(edit sheet, word, strokes, solver, path)
+    :undo => undo(edit sheet, solver, path)
     :hint(level) => hint(edit sheet, word, level, solver, path)
     :show(position) => show(edit sheet, word, position, solver, path)
     :nudge => nudge(edit sheet, other, solver, path)
@@ -128,9 +141,23 @@ fn write(edit sheet: Sheet, word: Word, strokes: [Stroke; 6], solver: TestClient
   if sheet.shown.any(square => written[square] == 'Z') {
     expect reply.status() == 409
   } else {
+    if written != sheet.letters { sheet.before_write = sheet.letters }
     sheet.set_letters(written)
     expect reply.status() == 200 and reply.body == sheet.view()
   }
+}
+
+// Only a reveal can have changed the grid since her last write.
+fn undo(edit sheet: Sheet, solver: TestClient, path: Str) {
+  reply = scenes.undo(solver, path)
+  var restored = sheet.before_write.take() else {
+    expect scenes.is_nothing_to_undo(reply)
+    return
+  }
+
+  for square in sheet.shown { restored[square] = sheet.paper.answers[square] }
+  sheet.set_letters(restored)
+  expect reply.status() == 200 and reply.body == sheet.view()
 }
 
 fn hint(edit sheet: Sheet, word: Word, level: Int, solver: TestClient, path: Str) {

@@ -5,10 +5,11 @@ import json { Json }
 import ./paper { Paper, Word }
 
 // `hinted` has a word's label once for each hint. `passed_at` has the turn on which each standing
-// pass was made.
+// pass was made. `before_write` is her whole grid before her last write, until she undoes it.
 pub data Sheet {
   paper: Paper,
   letters: List<u8>,
+  before_write: List<u8>? = none,
   shown: List<Int> = [],
   hinted: List<Text> = [],
   blamed: List<Text> = [],

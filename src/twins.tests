@@ -2,7 +2,7 @@
 import server/scenarios { Reply, TestClient }
 import ./model { Step }
 import ./paper { Paper }
-import ./scenes { fill_in, pass_on, show_square, sign_up, take_hint, take_pass_back }
+import ./scenes { fill_in, pass_on, show_square, sign_up, take_hint, take_pass_back, undo }
 
 // `other_path` is a further puzzle, which they share. Its advice draws on their records.
 pub type Twins {
@@ -40,6 +40,7 @@ pub fn Twins.play(self, step: Step) {
 
       @compare((solver, path) => fill_in(solver, path, word.label, letters.utf8_lossy()))
     }
+    :undo => @compare(undo)
     :hint(level) => @compare((solver, path) => take_hint(solver, path, word.label, level))
     :show(position) => if not @secret.any(square => word.squares.get(position - 1) == square) {
       @compare((solver, path) => show_square(solver, path, word.label, position))

@@ -13,6 +13,7 @@ data Clue { entry: Text, clue_type: Text = "definition", clue: Text, hints: List
 Clue is Json { clue_type as "type" }
 data Puzzle is Json { title: Text, grid: List<Row>, clues: List<Clue> }
 data Published is Json { id: Text }
+data Drawn is Json { grid: List<Text> }
 
 fn launch(variables: List<exec.EnvVar>) -> exec.Child {
   program = settings.program("PROGRAM") else panic("PROGRAM isn't set")
@@ -84,11 +85,16 @@ fn main() {
   for route in ["next", "report"] { _ = api.get("/puzzles/{id}/{route}") }
   for route in ["puzzles", "record"] { _ = api.get("/{route}") }
 
+  before_write = api.get_json<Drawn>("/puzzles/{id}")
+  misplaced = web.Request { method: "PUT", body: :json(`{"letters":"AY"}`) }
+  _ = api.request("/puzzles/{id}/entries/1-across", misplaced)
   saved = api.get("/puzzles/{id}").body
   _ = exec.stop(server, :kill, 0s)
   check_empty_key()
   server = start([exec.EnvVar { name: "SETTER_KEY", value: "sixteen-letters!" }])
   if api.get("/puzzles/{id}").body != saved { panic("her letters are lost") }
+  undone = api.post("/puzzles/{id}/undo", :empty)
+  if json.decode<Drawn>(undone.body) != before_write { panic("her last write wasn't undone") }
 
   again = web.Request { method: "POST", body: :json(json.encode(sent)) }
   if api.send("/puzzles", again).status() != 403 { panic("a puzzle with no key wasn't refused") }
