@@ -17,6 +17,10 @@
 //   can end one.
 // - Passing changes her letters, her hints or her credit, or tells her whether a letter is right.
 //   Its two moves claim that they change only her passes, and secrecy.stet covers their replies.
+// - An undo straight after a write doesn't give her back her grid. round_trip.stet proves that it
+//   does.
+// - An undo changes a square that her last write didn't. `moves.fill_in` claims what's remembered,
+//   `moves.undo` that only that goes back, and the other moves that they leave it alone.
 // - Someone else sees or changes her letters. access.stet and `State.rules` refuse that.
 // - She's told that a right entry is wrong, or is shown a wrong one ahead of a worse one.
 //   `blockers.worst` claims that she isn't.
@@ -40,6 +44,7 @@ import ./attempt { Attempt }
 import ./coaching
 import ./hints { Hints }
 import ./moves
+import ./round_trip
 import ./secrecy
 import ./setter_key { SetterKey }
 import ./setting
@@ -81,6 +86,11 @@ claim never uses Solution.new except [Submission.to_puzzle]
 // No other route can try letters or take hints, even on a copy of her attempt that it doesn't save.
 claim never uses Attempt.write except [solving.fill_in]
 claim never uses Attempt.take_next_hint except [coaching.give_hint, coaching.nudge]
+
+// Only a write gives her something to undo, and only she undoes it.
+claim never uses Attempt.remember_write_since except [moves.fill_in]
+claim never uses Attempt.undo_write except [moves.undo]
+claim never uses moves.undo except [solving.undo]
 
 // Only she makes a pass or takes it back. Otherwise it takes a hint or a letter to end one.
 claim never uses Attempt.pass_on except [coaching.pass_on]

@@ -16,6 +16,13 @@ pub fn fill_in(puzzle: Puzzle, edit attempt: Attempt, entry: Entry, letters: Str
   claim if succeeds { attempt.keeps_untouched_passes(old attempt, puzzle.entries) }
   claim if fails { attempt.passes == old attempt.passes }
 
+  // It becomes her last write only if it's accepted and changes a square.
+  claim if succeeds and attempt.marks != old attempt.marks {
+    attempt.remembers(old attempt.marks)
+  } else {
+    attempt.overwritten == old attempt.overwritten
+  }
+
   length = entry.squares.size
   error.check(letters.size == length, "the entry has {length} squares", code: "wrong_length")
   earlier = copy attempt
@@ -26,6 +33,16 @@ pub fn fill_in(puzzle: Puzzle, edit attempt: Attempt, entry: Entry, letters: Str
 }
 
 pub fn undo(puzzle: Puzzle, edit attempt: Attempt) -> PuzzleView {
+  claim fails == (old attempt).overwritten.is_empty()
+  claim if fails { identical(attempt, old attempt) }
+  claim attempt.overwritten.is_empty()
+  claim attempt.has_undone(old attempt)
+  claim if succeeds { identical(result, views.of_puzzle(puzzle, attempt)) }
+
+  // It isn't help, and takes none back.
+  claim attempt.has_same_history_as(old attempt)
+  claim attempt.keeps_untouched_passes(old attempt, puzzle.entries)
+
   if attempt.overwritten.is_empty() {
     fail error.conflict("there's no write to undo", code: "nothing_to_undo")
   }
@@ -42,6 +59,7 @@ pub fn take_hint(puzzle: Puzzle, edit attempt: Attempt, entry: Entry, level: Int
   claim succeeds == (1 <= level <= entry.hints.levels() and level <= taken + 1)
   claim if succeeds { attempt.hint_level(entry.label) == max(taken, level) }
   claim if succeeds { result.hints.size == max(taken, level) }
+  claim attempt.overwritten == old attempt.overwritten
 
   // Only a hint that she hadn't had ends a pass.
   claim if succeeds and level > taken {
@@ -75,6 +93,7 @@ pub fn reveal_square(
 
   claim if succeeds { attempt.keeps_untouched_passes(old attempt, puzzle.entries) }
   claim if fails { attempt.passes == old attempt.passes }
+  claim attempt.overwritten == old attempt.overwritten
 
   if not (1 <= position <= entry.squares.size) { fail error.not_found() }
   square = entry.squares[position - 1]
@@ -99,6 +118,7 @@ pub fn ask_why(puzzle: Puzzle, edit attempt: Attempt) -> Explanation {
   }
 
   claim attempt.passes == old attempt.passes
+  claim attempt.overwritten == old attempt.overwritten
 
   found = blockers.worst(puzzle, attempt) else return Explanation { wrong_entry: none, blocks: 0 }
   attempt.tell_wrong(found)
@@ -187,6 +207,7 @@ pub fn nudge(puzzle: Puzzle, edit attempt: Attempt, take record: Record) -> Advi
   }
 
   claim attempt.passes == (old attempt).passes.filter(label => result.label() != label)
+  claim attempt.overwritten == old attempt.overwritten
 
   record.add_finished(puzzle, attempt)
   chosen = suggestions.to_nudge(puzzle.entries, attempt, record)

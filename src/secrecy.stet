@@ -23,6 +23,14 @@ inline fn outcome<T>(
   :replied(reply, attempt)
 }
 
+spec fn saves_the_same<T>(first: Outcome<T>, second: Outcome<T>) -> Bool {
+  if first is :replied(_, one) and second is :replied(_, other) {
+    identical(one, other)
+  } else {
+    true
+  }
+}
+
 // Each letter that she has entered is right in both puzzles, or wrong in both.
 spec fn has_same_slips(attempt: Attempt, puzzle: Puzzle, twin: Puzzle) -> Bool {
   every square: Size {
@@ -131,7 +139,21 @@ pub fn filling_hides_answers(
   twin = Puzzle { ..puzzle, solution }
   first = outcome(attempt, own => moves.fill_in(puzzle, edit own, entry, letters))
   second = outcome(attempt, own => moves.fill_in(twin, edit own, entry, letters))
+  prove saves_the_same(first, second)
   spec may_differ = first is :replied(_, written) and solves_just_one(written, puzzle, twin)
+  proof_only(may_differ or identical(first, second))
+}
+
+pub fn undo_hides_answers(puzzle: Puzzle, solution: Solution, attempt: Attempt) -> ProofOnly<Bool>
+    fails nothing {
+  claim result
+
+  twin = Puzzle { ..puzzle, solution }
+  first = outcome(attempt, own => moves.undo(puzzle, edit own))
+  second = outcome(attempt, own => moves.undo(twin, edit own))
+  prove saves_the_same(first, second)
+  if first is :replied(_, saved) { _ = view_hides_answers(puzzle, solution, saved) }
+  spec may_differ = first is :replied(_, undone) and solves_just_one(undone, puzzle, twin)
   proof_only(may_differ or identical(first, second))
 }
 
