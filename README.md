@@ -1,6 +1,6 @@
 # A Nudge for the Crossword
 
-An HTTP service that coaches a stuck solver. It keeps her letters, picks the clue to try next, lets her pass on one and come back to it, gives the gentlest hint that she hasn't had, and finds the wrong entry that's most in her way. Setters see which clues needed help.
+An HTTP service that coaches a stuck solver. It keeps her letters, lets her undo her last write, picks the clue to try next, lets her pass on one and come back to it, gives the gentlest hint that she hasn't had, and finds the wrong entry that's most in her way. Setters see which clues needed help.
 
 ## Running it
 
@@ -26,6 +26,8 @@ Then solve it:
     api /puzzles/$ID/entries/1-across/passed -X DELETE  # It suggests 1-across again.
     api /puzzles/$ID/nudge -X POST
     api /puzzles/$ID/entries/1-across -X PUT --json '{"letters": "RAT"}'
+    api /puzzles/$ID/entries/1-down -X PUT --json '{"letters": "..."}'  # That erases the R.
+    api /puzzles/$ID/undo -X POST                                       # RAT is back.
     api /puzzles/$ID/next
     api /puzzles/$ID/stuck -X POST
 
@@ -40,6 +42,7 @@ Then solve it:
 | `GET /puzzles?limit=&from=` | Lists puzzles, newest first. Pass a page's `next` as `from` |
 | `GET /puzzles/:id` | The clues, her letters and the hints that she has taken. Once it's `solved`, it lists the entries `solved_unaided` |
 | `PUT /puzzles/:id/entries/:entry` | Saves `letters`, one for each square, with `.` for an empty one |
+| `POST /puzzles/:id/undo` | Takes back her last write, and replies with the puzzle, as a write does. If there's none, or it's already undone, she gets 409 `nothing_to_undo` |
 | `GET /puzzles/:id/next` | The `suggestion`, or null if the grid is full. It doesn't count as help |
 | `PUT /puzzles/:id/entries/:entry/passed` | Passes on an entry, or makes it her most recent pass, and replies as `next` now would. A finished entry gets 409 `finished` |
 | `DELETE /puzzles/:id/entries/:entry/passed` | Takes back the pass, if there is one, and replies as `next` now would |
@@ -52,6 +55,8 @@ Then solve it:
 
 An entry has had help if she took a hint for it, was told that it's wrong, or had any of its squares revealed. Errors are `{"error": code, "message": text}`.
 
+Her last write is the most recent one that changed a square of that puzzle, however long ago, and clearing an entry counts. An undo puts each square that it changed back as it was, except one that she has had revealed since. There's one step, and no redo. Undoing isn't help, and it works in a solved puzzle.
+
 Every entry that she's shown says whether it's `passed`. A pass lasts until she takes it back, the entry's letters change from either direction, or she gets a new hint for it. Passing isn't help, but it does start the puzzle. `next` skips passed entries until no other is unfinished, and then suggests the one passed longest ago. A nudge chooses from the first of these that has an unfinished entry with a hint left:
 1. Passed entries that have had no hint, by score.
 2. Entries that aren't passed, by score.
@@ -63,13 +68,13 @@ Her record takes her letters on trust, so that she can't test a guess with it. I
 
 A write that's sent again within a day under the same `Idempotency-Key` isn't done twice. It gets the first reply, or the puzzle as it is now if that reply was over 16 KiB. A member may use 10,000 keys a day, and then gets 429 for a new one.
 
-A grid is up to 25 by 25 capital letters, with `#` for a block, and is numbered as in a newspaper. Each run of two or more letters needs a clue and 1 to 5 hints, gentlest first, of up to 400 bytes each. Its type is `definition`, `fill_in_the_blank`, `trivia`, `pun`, `anagram`, `charade`, `container`, `deletion`, `hidden`, `homophone`, `reversal`, `double_definition`, `cryptic_definition` or `other`. A puzzle's JSON may be up to 2 MiB, counting its escapes. A member may submit 200,000 clues and start 10,000 puzzles. All the data has to fit in memory. Data from before passing still loads, but that version won't start on data that has a pass.
+A grid is up to 25 by 25 capital letters, with `#` for a block, and is numbered as in a newspaper. Each run of two or more letters needs a clue and 1 to 5 hints, gentlest first, of up to 400 bytes each. Its type is `definition`, `fill_in_the_blank`, `trivia`, `pun`, `anagram`, `charade`, `container`, `deletion`, `hidden`, `homophone`, `reversal`, `double_definition`, `cryptic_definition` or `other`. A puzzle's JSON may be up to 2 MiB, counting its escapes. A member may submit 200,000 clues and start 10,000 puzzles. All the data has to fit in memory. Data from before passing or undo still loads. Back it up before you upgrade, since those versions won't start on it once this one has saved a write.
 
 ## What's proved, and what isn't
 
 **No letter is given away.**
 - Proved: only the reveal route reads a letter of the answers, and it reveals just the square that she named. The grid that she's shown has the puzzle's shape and her own letters.
-- Proved in src/secrecy.stet, refusals included: with other answers, a suggestion, a nudge, a hint, passing, taking a pass back or what a puzzle adds to her record would be the same. So would her view of the puzzle and the reply to writing or revealing, unless the square that she asked for differs or just one of the two is solved. "Why am I stuck" depends on the answers only through which of her letters are right.
+- Proved in src/secrecy.stet, refusals included: with other answers, a suggestion, a nudge, a hint, passing, taking a pass back or what a puzzle adds to her record would be the same. So would her view of the puzzle and the reply to writing, undoing or revealing, unless the square that she asked for differs or just one of the two is solved. "Why am I stuck" depends on the answers only through which of her letters are right.
 - Proved: her record, suggestions and nudges never check her letters, in any puzzle. Nothing checks them but her view of the puzzle, "why am I stuck" and the setter's report.
 - Only tested: that the handlers send those replies and nothing more, and that a clue or a hint that spells out its own answer is refused. Nothing else is checked about what a setter's words give away, and nothing about how long a reply takes.
 
@@ -90,7 +95,7 @@ A grid is up to 25 by 25 capital letters, with `#` for a block, and is numbered 
 **A pass lasts just as long as it should, and costs nothing.**
 - Proved: a suggestion names a passed entry only if every unfinished one is passed.
 - Proved for every route: no pass outlasts a change to its entry's letters or hints, and that she once passed on an entry is never forgotten while she's a member.
-- Proved: writing or revealing ends just the passes of the entries whose letters change, a new hint or taking a pass back ends just that entry's, and asking why she's stuck or a refused move ends none. The rest keep their order.
+- Proved: writing, undoing or revealing ends just the passes of the entries whose letters change, a new hint or taking a pass back ends just that entry's, and asking why she's stuck or a refused move ends none. The rest keep their order.
 - Proved: a pass is accepted exactly when the entry has an empty square, and becomes her most recent. Making one or taking it back changes nothing in her attempt but her passes, and never checks her letters.
 - Only tested: the report's counts of passes, that passes don't change a score, and that they survive crashes, retries and requests that are sent at once.
 
@@ -103,6 +108,12 @@ A grid is up to 25 by 25 capital letters, with `#` for a block, and is numbered 
 - Proved: an attempt is only read for its solver, or for a report to its puzzle's setter. Writing letters to an entry's squares changes no others, puts each letter in its square unless that's revealed, and is refused only for contradicting a revealed letter.
 - Proved: loading finds the attempt that she saved, no move succeeds without calling the save, and the save stores any attempt that has changed.
 - Only tested: turning her letters into capitals, that the save is given the attempt that the move left, that a report shows no letters, and that letters survive crashes and requests that are sent at once.
+
+**An undo takes back her last write, and nothing else.**
+- Proved in src/round_trip.stet: straight after a write that changed her grid, an undo is accepted and gives her the grid that she had before.
+- Proved: a write that changes her grid remembers just the squares that it changed, and what they held. A write that's refused or changes nothing leaves what's remembered alone, and so does all that she can ask of the coach.
+- Proved: an undo is refused exactly when nothing is remembered, and then changes nothing. Otherwise it puts back each remembered square that isn't revealed, changes no other, and leaves nothing to undo. It never changes her hints or what she was told.
+- Only tested: that older data has nothing to undo, and that undoing survives restarts, crashes, retries and requests that are sent at once.
 
 **Nobody publishes without the setter key.**
 - Proved: once the server has a key, a value is accepted exactly when it's that key, and a member is let in to publish only after one was accepted. Code outside src/state.stet that adds a puzzle without that check doesn't compile.
