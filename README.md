@@ -72,11 +72,13 @@ A grid is up to 25 by 25 capital letters, with `#` for a block, and is numbered 
 
 ## What's proved, and what isn't
 
+Her *attempt* is all that's saved of her work on one puzzle. A *move* is one thing that she does to it, such as a write, a hint or an undo. Most proofs are about a move. It's only tested that each route makes the right move, saves what it leaves, and sends its reply or refusal and nothing more. A retry can get the first reply again, which may be out of date.
+
 **No letter is given away.**
-- Proved: only the reveal route reads a letter of the answers, and it reveals just the square that she named. The grid that she's shown has the puzzle's shape and her own letters.
-- Proved in src/secrecy.stet, refusals included: with other answers, a suggestion, a nudge, a hint, passing, taking a pass back or what a puzzle adds to her record would be the same. So would her view of the puzzle and the reply to writing, undoing or revealing, unless the square that she asked for differs or just one of the two is solved. "Why am I stuck" depends on the answers only through which of her letters are right.
-- Proved: her record, suggestions and nudges never check her letters, in any puzzle. Nothing checks them but her view of the puzzle, "why am I stuck" and the setter's report.
-- Only tested: that the handlers send those replies and nothing more, and that a clue or a hint that spells out its own answer is refused. Nothing else is checked about what a setter's words give away, and nothing about how long a reply takes.
+- Proved: only the reveal route reads a letter of the answers, and it reveals just the square that she named. The grid in her view has the puzzle's shape and her own letters.
+- Proved in src/secrecy.stet, refusals included: the answers make no difference to a suggestion, a nudge, a hint, passing, taking a pass back or what a puzzle adds to her record. Her view, and the reply to a write, an undo or a reveal, depend on them only for a square that she asked to see and for whether the puzzle is solved. "Why am I stuck" depends on them only for which of her letters are right.
+- Proved: her record, suggestions and nudges never check her letters, in any puzzle. Nothing checks them but "why am I stuck", the setter's report and her view, which tells her whether a full grid is right.
+- Only tested: that a write or a reveal replies with her view as it then is, and that a clue or a hint that spells out its own answer is refused. That check misses some styles of letter, such as small capitals. Nothing else is checked about what a setter's words give away, and nothing about how long a reply takes.
 
 **Hints come one level at a time.**
 - Proved for every route: a save adds at most one hint to an attempt, and takes none back.
@@ -89,25 +91,27 @@ A grid is up to 25 by 25 capital letters, with `#` for a block, and is numbered 
 - Only tested: finding the attempts to add up, and the report's counts of help.
 
 **A finished entry is never suggested.**
-- Proved: the entry in a suggestion or a nudge has an empty square, and no other that it could name comes ahead of it by the rules above for passes and scores. A suggestion is null exactly when every entry is finished. More filled crossings, more openings, or more successes in as many tries never lower a score.
-- Only tested: the score's exact weights, the counts and the record that go into it, and its ties.
+- Proved: the entry in a suggestion or a nudge has an empty square. A suggestion is null exactly when every entry is finished.
+- Proved: the ranking picks an entry that no other comes ahead of, by the rules for passes above and the score in NOTES.md. More filled crossings, more openings, or more successes in as many tries never lower a score.
+- Only tested: that the ranking is given her own passes, letters and record. So are the score's exact weights, the counts that go into it, and its ties.
 
 **A pass lasts just as long as it should, and costs nothing.**
 - Proved: a suggestion names a passed entry only if every unfinished one is passed.
-- Proved for every route: no pass outlasts a change to its entry's letters or hints, and that she once passed on an entry is never forgotten while she's a member.
-- Proved: writing, undoing or revealing ends just the passes of the entries whose letters change, a new hint or taking a pass back ends just that entry's, and asking why she's stuck or a refused move ends none. The rest keep their order.
+- Proved for every route: no pass outlasts a change to its entry's letters or hints, and a pass that's recorded for the report stays recorded while she's a member.
+- Proved: writing, undoing or revealing ends just the passes of the entries whose letters change. A new hint, or taking a pass back, ends just that entry's. Asking why she's stuck ends none, and nor does a refused move. The rest keep their order.
 - Proved: a pass is accepted exactly when the entry has an empty square, and becomes her most recent. Making one or taking it back changes nothing in her attempt but her passes, and never checks her letters.
-- Only tested: the report's counts of passes, that passes don't change a score, and that they survive crashes, retries and requests that are sent at once.
+- Only tested: recording and counting passes for the report, that passes don't change a score, and that they survive crashes, retries and requests that are sent at once.
 
 **The entry that's blamed is the worst.**
-- Proved: one is named exactly when an entry has a wrong letter. It has one, no such entry blocks more, ties go as NOTES.md says, `blocks` is how many it blocks, and it counts as help with that entry.
+- Proved: an entry is named exactly when some entry has a wrong letter. The one that's named is wrong, no other wrong entry blocks more, and ties go as NOTES.md says. `blocks` is how many it blocks. Being told counts as help with that entry.
 - Only tested: that it counts against no other entry, and that if she writes one whole entry wrong and the rest right, that's the one named, unless its only wrong letter is shared.
 
 **Her letters are kept, and are hers.**
 - Proved for every route: only she changes her attempts, none is started without a letter, help or a pass, and a published puzzle never changes.
-- Proved: an attempt is only read for its solver, or for a report to its puzzle's setter. Writing letters to an entry's squares changes no others, puts each letter in its square unless that's revealed, and is refused only for contradicting a revealed letter.
-- Proved: loading finds the attempt that she saved, no move succeeds without calling the save, and the save stores any attempt that has changed.
-- Only tested: turning her letters into capitals, that the save is given the attempt that the move left, that a report shows no letters, and that letters survive crashes and requests that are sent at once.
+- Proved: an attempt is only read for its solver, or for a report to its puzzle's setter.
+- Proved: putting letters in squares changes no other square, and each gets its letter unless it's revealed. That step fails only if it would contradict a revealed letter.
+- Proved: loading finds the attempt that she saved, and saving stores any attempt that has changed.
+- Only tested: that a write of the right length is accepted, and puts her letters, as capitals, in the entry that she named. It's also only tested that a report shows no letters, and that letters survive crashes and requests that are sent at once.
 
 **An undo takes back her last write, and nothing else.**
 - Proved in src/round_trip.stet: straight after a write that changed her grid, an undo is accepted and gives her the grid that she had before.
