@@ -52,3 +52,40 @@ In a throwaway copy, `stet prove` still passed with all six of these slips in it
 - The reply to a reveal has no rows in its grid.
 - A nudge chooses as if she had passed on nothing.
 - A pass is never recorded for the setter's report.
+
+## 2027-01-08, a second review, at a06415c
+
+Two more small bugs, each seen in the built server. The code hasn't changed, so the three above are still open.
+
+### Bugs, worst first
+
+**4. Once the server's memory is about half used, a retried nudge can get an error in place of her hint.** Start it with `STET_MEMORY=256M`.
+1. Publish the grid `CAT`, with a clue and five hints of 400 bytes each. Publish 100 puzzles as large as the one in test/run.stet.
+2. She writes `B..` in the first, and takes three nudges.
+3. She sends a fourth with an `Idempotency-Key`, and then sends it again.
+
+- Right: 200, with the first reply, which was 2,225 bytes. README.md promises that up to 16 KiB, and gives no case that ends in an error.
+- Seen: 409 `already_done`. The hint is taken once and is in her view, but the reply doesn't say which entry it was for. A retried hint, pass or "why am I stuck" of that size gets the same. A reply of 1,822 bytes came back, and with 80 puzzles they all did. On a server of 1 GB with a setter key, four new accounts brought this on in 15 s, with 10,000 keyed writes each.
+
+**5. A fair clue is refused for the end of some contractions, or of a number.** Publish the grid `AMI` with the clue `Ma'am, I have a French friend`, or `ERA` with `Ne'er a short time`.
+- Right: 201, which they get with `Madam` and `Never`. NOTES.md says that an answer can't start with the end of a contraction.
+- Seen: 400 `gives_answer`. So does `My 4th tall tale` for MYTH, though NOTES.md counts only whole words. So does NOTES.md's own example for SON, if it's typed as `Dad´s on` (U+00B4).
+
+### For the owner to decide
+
+These follow README.md and NOTES.md, but could hurt a user.
+- **Strangers can still fill the server, with a setter key set.** A server of 1 GB had 1,500 puzzles of 15 by 15. From one address, 440 new accounts each asked for a hint in every puzzle. After three minutes, a solver got 507 when she started a puzzle. A restart let her next write in, but those attempts are kept until their solvers leave, and no route removes another member. With only four puzzles, about 300 accounts did the same by their keys, which last a day.
+- **She can be blamed for an entry that she never wrote.** In the grid `CAT`, `ORE`, `WED`, she writes only across: BAT, ARE and WED. She's shown 1-down, with `blocks` 2. Once she has solved it, 1-down is the only entry without credit. Her two wrong words keep theirs.
+- **A half-written wrong word puts the blame on a right one.** In the grid `CAT`, `O#U`, `WEB`, she writes CAT across and then `PI.` down. She's shown 1-across, which loses its credit. An earlier ticket mended this for the whole word PIG.
+- **`blocks` checks her crossing letters for free.** In the grid `CAT`, `ORE`, `WED`, she writes ZZZ, CZZ and CAZ in 1-across, and asks why she's stuck after each. `blocks` goes 3, 2, 1, so it confirms the C and the A. Only 1-across loses its credit.
+- **Clearing a solved puzzle wipes out her credit.** She solves one unaided, and clears each entry to do it again. Her record is then `{"types": []}`, and the report has `solved_unaided` 0 for every clue.
+- **A retried `POST /join` gets 409 `taken`,** even under the same key, so she has to think of logging in. README.md makes no exception for accounts. Nor does it say that a token lasts 30 days, or that `DELETE /me` needs her password ten minutes after she logs in.
+
+### What else was tried
+
+- Data from three older versions (e19b0fc, edc956d and ccdc78d), each built, given 1,500 random requests, and killed or stopped. Her views, the reports, tokens and retries all carried over, with nothing to undo. Going back after a write is refused, and harms nothing. It was also refused with no new write, once the store had rewritten its log, so the backup that README.md asks for is needed even then.
+- A report of 30,000 solvers on the largest grid took 0.45 s, and didn't hold up a write. One solver filled 10,000 daily puzzles, sent 200 `next` at once, and left, with no error and no stall.
+- Leaving during 24 writes and nudges, 150 times. No report counted her afterward.
+- With files that couldn't grow, a nudge, a reveal, an undo and "why am I stuck" got 507 and gave nothing away. Their retries worked once there was room.
+- Data files removed, replaced or emptied while in use. Writes then get 503. One write may still get 200 just after the whole folder is swapped or its files are emptied. After a swap, it's in the old folder.
+- A key reused after a reply that was too large to keep, odd keys, names, methods, paths and JSON, control characters in clues, and text that grows under Unicode's normal forms.
