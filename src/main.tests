@@ -1209,3 +1209,38 @@ test "whatever fails, an undo that's retried under its key is made once" with sc
     expect is_nothing_to_undo(undo(ann, path)) and grid_of(ann.get(path)) == "CAT .#. ..."
   })
 }
+
+// The last version that kept whole replies for retries saved these files in a scene. Ann had
+// written B.. in 1-across, made these moves under the keys 0 to 4, and got these replies.
+const files_with_whole_replies = embed "before_short_replies/data/"
+const whole_replies: [u8] = embed "before_short_replies/replies.txt"
+
+const moves_before_upgrade: List<(Text, Text)> = [
+  ("POST", "nudge"),
+  ("PUT", "entries/1-across/hints/2"),
+  ("POST", "stuck"),
+  ("PUT", "entries/1-down/passed"),
+  ("DELETE", "entries/1-down/passed"),
+]
+
+test "data with whole replies still loads, and a retry gets its reply" with scenarios {
+  scenarios.run(main, autostart: false, () => {
+    for (name, contents) in files_with_whole_replies {
+      scenarios.write_file("data/{name}", contents)
+    }
+
+    start([])
+    (ann, path) = (log_in("ann"), "/puzzles/0668a13e0953f0c6a21b6cb814e6fd44")
+    expect grid_of(ann.get(path)) == "B.. .#. ..."
+    expect take_hint(ann, path, "1-across", 3).status() == 200
+    latest = fill_in(ann, path, "1-across", "CAT")
+
+    replies = whole_replies.utf8_lossy()
+    for key, (method, route) in moves_before_upgrade {
+      retry = ann.with_header("idempotency-key", "{key}").call(method, "{path}/{route}", "")
+      expect retry.status() == 200 and retry.body == replies.lines()[key]
+    }
+
+    expect ann.get(path).body == latest.body
+  })
+}

@@ -1,0 +1,2 @@
+
+1380177449 10318 14 2 4143
