@@ -1244,3 +1244,52 @@ test "data with whole replies still loads, and a retry gets its reply" with scen
     expect ann.get(path).body == latest.body
   })
 }
+
+test "a refused undo that's retried doesn't erase a later write" with scenarios {
+  with_hard_ring((ann, path) => {
+    keyed = ann.with_header("idempotency-key", "a")
+    expect is_nothing_to_undo(undo(keyed, path))
+    expect log_in("sam").get("{path}/report").int_at("solvers") == 0
+
+    _ = fill_in(ann, path, "1-across", "CAT")
+    expect is_nothing_to_undo(undo(keyed, path))
+    power_loss()
+    start([])
+    expect is_nothing_to_undo(undo(keyed, path))
+    expect grid_of(ann.get(path)) == "CAT .#. ..."
+    expect grid_of(undo(ann.with_header("idempotency-key", "new"), path)) == "... .#. ..."
+  })
+}
+
+fn refusal(reply: Reply) -> Text { "{reply.status()} {reply.text_at("error")}" }
+
+test "a refused hint or pass that's retried is refused again" with scenarios {
+  with_hard_ring((ann, path) => {
+    hinting = ann.with_header("idempotency-key", "b")
+    expect refusal(take_hint(hinting, path, "1-across", 2)) == "409 hint_out_of_order"
+    _ = take_hint(ann, path, "1-across", 1)
+    expect refusal(take_hint(hinting, path, "1-across", 2)) == "409 hint_out_of_order"
+    expect ann.get(path).int_at("entries.0.hints.size") == 1
+
+    passing = ann.with_header("idempotency-key", "c")
+    _ = fill_in(ann, path, "1-across", "CAT")
+    expect refusal(pass_on(passing, path, "1-across")) == "409 finished"
+    _ = fill_in(ann, path, "1-across", "...")
+    expect refusal(pass_on(passing, path, "1-across")) == "409 finished"
+    expect passed(ann, path) == []
+  })
+}
+
+test "a refusal leaves its key free for a setter key, or for another request" with scenarios {
+  with_keyed_server(right_key, () => {
+    (sam, body) = (sign_up("sam").with_header("idempotency-key", "e"), json.encode(hard_ring()))
+    expect refusal(sam.post("/puzzles", body)) == "403 setter_key"
+    published = sending(sam, [right_key]).post("/puzzles", body)
+    expect published.status() == 201
+
+    ann = sign_up("ann").with_header("idempotency-key", "d")
+    path = "/puzzles/{published.text_at("id")}"
+    expect fill_in(ann, path, "1-across", "CA").status() == 400
+    expect grid_of(fill_in(ann, path, "1-across", "CAT")) == "CAT .#. ..."
+  })
+}
