@@ -15,6 +15,7 @@ import ./scenes {
   show_square, sign_up, suggested, take_hint, take_pass_back, undo,
 }
 import ./submission { Submission }
+import ./tunnel { Tunnel }
 import ./twins { Twins }
 
 fn with_server(scenario: fn()) { scenarios.run(main, scenario) }
@@ -1291,5 +1292,24 @@ test "a refusal leaves its key free for a setter key, or for another request" wi
     path = "/puzzles/{published.text_at("id")}"
     expect fill_in(ann, path, "1-across", "CA").status() == 400
     expect grid_of(fill_in(ann, path, "1-across", "CAT")) == "CAT .#. ..."
+  })
+}
+
+test "for a day, any move that's retried gets its first reply and changes nothing" with scenarios {
+  set_time_limit(120s)
+  seed = each(0..9)
+  var rng = random.new(seed)
+  with_server(() => {
+    var tunnel = Tunnel(Paper([full_grid, wide_grid, tall_grid][seed % 3]))
+    for _ in 0..40 {
+      tunnel.play(model.draw_bumpy_step(edit rng), edit rng)
+      tunnel.play(model.draw_stuck_step(edit rng), edit rng)
+    }
+
+    expect tunnel.statuses() == Set.of([200, 400, 404, 409])
+    wait(23h + 59m)
+    power_loss()
+    start([])
+    tunnel.retry_all()
   })
 }
