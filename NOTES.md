@@ -18,6 +18,7 @@
 12. Passing never changes my letters, my hints or my credit, and never lets on whether a letter is right.
 13. If I undo straight after a write that changed my grid, I have the grid that I had before it.
 14. An undo changes no square that my last write didn't change.
+15. Within README.md's limits, a move that I send again under its key changes nothing, whether it was done or refused.
 
 ## Other rules
 - An entry is finished once every square has a letter, even a wrong one.

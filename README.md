@@ -68,6 +68,13 @@ Her record takes her letters on trust, so that she can't test a guess with it. I
 
 A write that's sent again within a day under the same `Idempotency-Key` isn't done twice. It gets the first reply, or the puzzle as it is now if that reply was over 16 KiB. A member may use 10,000 keys a day, and then gets 429 for a new one.
 
+A move that was refused with 400, 404 or 409 gets that refusal again under its key for a day, and changes nothing. Other refusals, such as a missing setter key, may be retried. A refusal isn't always remembered:
+- A key remembers only its latest request, so give each move its own. A different request may use the key of a refused one. If that's done, a retry of the first gets 409 `key_reused`. If it's refused too, the first is forgotten.
+- A refusal isn't kept while the server's memory is half full or its disk can't save it, or once she has used 5,000 keys in a day. One that's kept counts among her keys.
+- `key_reused` isn't kept, so it lasts only for the day of the request that used the key.
+
+A retry of a refusal that isn't remembered is a new move, and may be accepted.
+
 A grid is up to 25 by 25 capital letters, with `#` for a block, and is numbered as in a newspaper. Each run of two or more letters needs a clue and 1 to 5 hints, gentlest first, of up to 400 bytes each. Its type is `definition`, `fill_in_the_blank`, `trivia`, `pun`, `anagram`, `charade`, `container`, `deletion`, `hidden`, `homophone`, `reversal`, `double_definition`, `cryptic_definition` or `other`. A puzzle's JSON may be up to 2 MiB, counting its escapes. A member may submit 200,000 clues and start 10,000 puzzles. All the data has to fit in memory. Data from before passing or undo still loads. Back it up before you upgrade, since those versions won't start on it once this one has saved a write.
 
 ## What's proved, and what isn't

@@ -24,6 +24,8 @@
 // - Someone else sees or changes her letters. access.stet and `State.rules` refuse that.
 // - She's told that a right entry is wrong, or is shown a wrong one ahead of a worse one.
 //   `blockers.worst` claims that she isn't.
+// - A move that was refused is made when it's sent again under its key. `main` has the store keep
+//   refusals, and tunnel.tests retries every kind of move.
 // - A member fills the store with the replies that are kept for retries. `main` limits their size
 //   and their number.
 // - Someone publishes without the setter key. `State.publish` needs an `access.Setter`.
@@ -135,7 +137,11 @@ fn main() {
 
   // Check the settings first, since opening the data may upgrade it, and that can't be undone.
   http_config.validate(host)
-  store_options = saved_state.Options { max_idempotency_keys_per_caller: 10_000 }
+  store_options = saved_state.Options {
+    max_idempotency_keys_per_caller: 10_000,
+    keep_rejections_for: 24h,
+  }
+
   with saved_state.Store = database.open(store_options), settings.Given = settings.give(key) {
     // Up to four cores serve requests. They share what's provided above, and each has its own
     // copy of anything that's created inside this call.

@@ -1301,6 +1301,9 @@ test "for a day, any move that's retried gets its first reply and changes nothin
   var rng = random.new(seed)
   with_server(() => {
     var tunnel = Tunnel(Paper([full_grid, wide_grid, tall_grid][seed % 3]))
+
+    // Few of the drawn steps get 404, as this one does.
+    tunnel.play(Step { member: :ann, day: :today, word: 0, action: :hint(6) }, edit rng)
     for _ in 0..40 {
       tunnel.play(model.draw_bumpy_step(edit rng), edit rng)
       tunnel.play(model.draw_stuck_step(edit rng), edit rng)
@@ -1311,5 +1314,80 @@ test "for a day, any move that's retried gets its first reply and changes nothin
     power_loss()
     start([])
     tunnel.retry_all()
+  })
+}
+
+test "a refusal is remembered for a day, and while it's the latest request under its key"
+    with scenarios {
+  with_ring((ann, path) => {
+    late = ann.with_header("idempotency-key", "late")
+    redone = ann.with_header("idempotency-key", "redone")
+    refused = ann.with_header("idempotency-key", "refused")
+    for keyed in [late, redone, refused] { expect is_nothing_to_undo(undo(keyed, path)) }
+    expect grid_of(fill_in(redone, path, "1-across", "CAT")) == "CAT .#. ..."
+    expect refusal(undo(redone, path)) == "409 key_reused"
+
+    expect refusal(pass_on(refused, path, "1-across")) == "409 finished"
+    expect grid_of(undo(refused, path)) == "... .#. ..."
+
+    _ = fill_in(ann, path, "1-across", "CAT")
+    wait(day + 1h)
+    expect grid_of(undo(late, path)) == "... .#. ..."
+  })
+}
+
+test "a member's refusals are remembered until she has used 5,000 keys" with scenarios {
+  set_time_limit(5m)
+  with_ring((ann, path) => {
+    for key in 1..=5_001 {
+      expect is_nothing_to_undo(undo(ann.with_header("idempotency-key", "{key}"), path))
+    }
+
+    _ = fill_in(ann, path, "1-across", "CAT")
+    expect is_nothing_to_undo(undo(ann.with_header("idempotency-key", "5000"), path))
+    expect grid_of(undo(ann.with_header("idempotency-key", "5001"), path)) == "... .#. ..."
+  })
+}
+
+test "a refusal is still sent when the disk can't save it, but it isn't remembered" with scenarios {
+  with_ring((ann, path) => {
+    keyed = ann.with_header("idempotency-key", "k")
+    scenarios.set_disk_fault(:full)
+    expect is_nothing_to_undo(undo(keyed, path))
+    scenarios.set_disk_fault(:ok)
+    wait(1m)
+    _ = fill_in(ann, path, "1-across", "CAT")
+    expect grid_of(undo(keyed, path)) == "... .#. ..."
+  })
+}
+
+test "whatever else fails, an undo that she saw refused isn't made by a retry" with scenarios {
+  with_ring((ann, path) => {
+    keyed = ann.with_header("idempotency-key", "k")
+    first = simulate(except: [:error], () => undo(keyed, path))
+    _ = fill_in(ann, path, "1-across", "CAT")
+    if first.end is :status(409) { expect is_nothing_to_undo(undo(keyed, path)) }
+  })
+}
+
+test "an undo and its retry that race a write are both made or both refused" with scenarios {
+  with_ring((ann, path) => {
+    keyed = ann.with_header("idempotency-key", "k")
+    replies = simulate(only: [], () => tasks.map_index(3, i => {
+      if i == 1 { fill_in(ann, path, "1-across", "CAT") } else { undo(keyed, path) }
+    }))
+
+    expect replies[0].body == replies[2].body
+    expect grid_of(ann.get(path))
+      == if is_nothing_to_undo(replies[0]) { "CAT .#. ..." } else { "... .#. ..." }
+  })
+}
+
+test "a refusal to leave isn't remembered, so she can log in and retry" with scenarios {
+  with_server(() => {
+    ann = sign_up("ann")
+    wait(11m)
+    expect ann.with_header("idempotency-key", "k").delete("/me").status() == 403
+    expect log_in("ann").with_header("idempotency-key", "k").delete("/me").status() == 204
   })
 }
