@@ -1391,3 +1391,25 @@ test "a refusal to leave isn't remembered, so she can log in and retry" with sce
     expect log_in("ann").with_header("idempotency-key", "k").delete("/me").status() == 204
   })
 }
+
+// Publishes a row that holds the answer, with the text as its clue and then as a hint.
+fn expect_verdict(answer: Row, text: Str, is_fair: Bool) {
+  with_server(() => {
+    sam = sign_up("sam")
+    for is_clue in [true, false] {
+      var sent = samples.clued([answer])
+      if is_clue { sent.clues[0].clue = text } else { sent.clues[0].hints = ["Gentle", text] }
+      reply = sam.post("/puzzles", json.encode(sent))
+      if is_fair {
+        expect reply.status() == 201
+      } else {
+        expect refusal(reply) == "400 gives_answer"
+      }
+    }
+  })
+}
+
+test "small capitals, circles and squares don't hide an answer" with scenarios {
+  text = each("The Cᴀᴛ in the Hat", "It is ᴄᴀᴛ", "🅲🅰🆃", "🅒🅐🅣", "𝐂𝐚𝐭™", "Sᴄᴀᴛᴛᴇʀ")
+  expect_verdict("CAT", text, is_fair: text == "Sᴄᴀᴛᴛᴇʀ")
+}
