@@ -91,3 +91,45 @@ test "letters in Unicode's other styles don't hide the answer" {
   expect spells_out(each("The 𝐶𝑎𝑡 in the Hat", "𝐜𝐚𝐭", "𝘊𝘈𝘛", "ⓒⓐⓣ", "ＣＡＴ"), "CAT")
   expect not spells_out("𝑆𝑐𝑎𝑡𝑡𝑒𝑟", "CAT")
 }
+
+const alphabets: List<Text> = [
+  "abcdefghijklmnopqrstuvwxyz", "ᴀʙᴄᴅᴇꜰɢʜɪᴊᴋʟᴍɴᴏᴘꞯʀꜱᴛᴜᴠᴡxʏᴢ",  // There's no small capital X.
+  "ⒶⒷⒸⒹⒺⒻⒼⒽⒾⒿⓀⓁⓂⓃⓄⓅⓆⓇⓈⓉⓊⓋⓌⓍⓎⓏ", "ⓐⓑⓒⓓⓔⓕⓖⓗⓘⓙⓚⓛⓜⓝⓞⓟⓠⓡⓢⓣⓤⓥⓦⓧⓨⓩ", "🅐🅑🅒🅓🅔🅕🅖🅗🅘🅙🅚🅛🅜🅝🅞🅟🅠🅡🅢🅣🅤🅥🅦🅧🅨🅩",
+  "🄰🄱🄲🄳🄴🄵🄶🄷🄸🄹🄺🄻🄼🄽🄾🄿🅀🅁🅂🅃🅄🅅🅆🅇🅈🅉", "🅰🅱🅲🅳🅴🅵🅶🅷🅸🅹🅺🅻🅼🅽🅾🅿🆀🆁🆂🆃🆄🆅🆆🆇🆈🆉", "𝐚𝐛𝐜𝐝𝐞𝐟𝐠𝐡𝐢𝐣𝐤𝐥𝐦𝐧𝐨𝐩𝐪𝐫𝐬𝐭𝐮𝐯𝐰𝐱𝐲𝐳",
+  "𝘈𝘉𝘊𝘋𝘌𝘍𝘎𝘏𝘐𝘑𝘒𝘓𝘔𝘕𝘖𝘗𝘘𝘙𝘚𝘛𝘜𝘝𝘞𝘟𝘠𝘡", "ＡＢＣＤＥＦＧＨＩＪＫＬＭＮＯＰＱＲＳＴＵＶＷＸＹＺ",
+]
+
+// What may follow each letter, to draw it as an emoji or to put it in a circle or a square.
+const trimmings: List<Text> = ["", "\u{fe0f}", "\u{20dd}", "\u{20de}"]
+
+fn styled(capitals: Str, alphabet: Str, trimming: Str = "") -> Text {
+  capitals.bytes.map(letter => "{alphabet.char_list()[letter - 'A']}{trimming}").join("")
+}
+
+test "any letter, in any style and beside any other, is read as that letter" {
+  (alphabet, other, trimming) = (each(alphabets), each(alphabets), each(trimmings))
+  for letter in "ABCDEFGHIJKLMNOPQRSTUVWXYZ".chars {
+    text = styled("{letter}", alphabet, trimming) + styled("CAT", other)
+    expect spells_out(text, "{letter}CAT")
+
+    // As in plain letters, part of a word is fair, and so is another word.
+    for answer in ["CAT", "{letter}CA", if letter == 'S' { "ZCAT" } else { "SCAT" }] {
+      expect not spells_out(text, answer)
+    }
+  }
+}
+
+test "a sign or a footnote beside an answer doesn't hide it, in any style" {
+  (alphabet, sign) = (each(alphabets), each("™", "℠", "®", "№", "ᵀᴹ", "ᵃ", "²", "Ⅳ", "🆕", "🇺🇸"))
+  (ice, cream) = (styled("ICE", alphabet), styled("CREAM", alphabet))
+  for text in ["{ice}{cream}{sign}", "{sign} {ice}{sign} {cream}"] {
+    expect spells_out(text, "ICECREAM")
+  }
+}
+
+test "raised letters, flags' letters and signs can spell an answer too" {
+  expect spells_out(each("ᶜᵃᵗ", "ᶜᵃᵗ™", "Cᵃᵗ", "⒞⒜⒯", "🇨 🇦 🇹", "🇨🇦🇹"), "CAT")
+  expect not spells_out(each("ˢᶜᵃᵗ", "🇸🇨🇦🇹"), "CAT")
+  (text, answer) = each(("ᶦᶜᵉ", "ICE"), ("It's🆕here", "NEW"), ("🆗", "OK"), ("Cafe™", "TM"))
+  expect spells_out(text, answer)
+}
