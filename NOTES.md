@@ -30,8 +30,9 @@
 - A suggestion uses her record from other puzzles, and just the entries that she has finished in this one.
 - Asking why she's stuck costs nothing when nothing is wrong.
 - A suggestion scores up to 500 for the share of the entry's squares that are filled crossings, 300 for her rate with its type, and 200 for the entries that it would give a letter to. A tie goes to the lowest number, with across before down.
-- A hint's words are the setter's, and may give letters away. Nothing checks that each hint is stronger than the last. A puzzle is refused if a clue or a hint spells out its own answer, whatever its case, accents or style of letter. The title or another entry's clue may contain an answer.
+- A hint's words are the setter's, and may give letters away. Nothing checks that each hint is stronger than the last. The title or another entry's clue may contain an answer.
 - A clue or a hint spells out its answer if whole words in a row make it up, as in "ice cream" or "C-A-T". They may stop at an apostrophe, as in "cat's", but can't start with the end of a contraction or a number, so "Dad's on" is fair for SON.
+- A clue or a hint is read both with and without its signs, raised letters and flags, and is refused if either reading spells out the answer. So "Cafe™" gives away CAFE, "ᶜᵃᵗ" CAT, "🆕" NEW and "🇮🇹" IT. © and ® aren't letters.
 - A nudge skips entries that have no hints left. A second nudge may stay on the same clue, up to its strongest hint, unless she passes on it and another comes first.
 - Only the letters count toward ending a pass. Writing the same letters again, revealing a letter that she already has, or being told that the entry is wrong leaves it passed.
 - Passing on an entry again makes it her most recent pass, but a retry under the same `Idempotency-Key` doesn't, and doesn't bring back a pass that has ended.

@@ -77,6 +77,8 @@ A retry of a refusal that isn't remembered is a new move, and may be accepted.
 
 A grid is up to 25 by 25 capital letters, with `#` for a block, and is numbered as in a newspaper. Each run of two or more letters needs a clue and 1 to 5 hints, gentlest first, of up to 400 bytes each. Its type is `definition`, `fill_in_the_blank`, `trivia`, `pun`, `anagram`, `charade`, `container`, `deletion`, `hidden`, `homophone`, `reversal`, `double_definition`, `cryptic_definition` or `other`. A puzzle's JSON may be up to 2 MiB, counting its escapes. A member may submit 200,000 clues and start 10,000 puzzles. All the data has to fit in memory. Data from before passing or undo still loads. Back it up before you upgrade, since those versions won't start on it once this one has saved a write.
 
+A puzzle gets 400 `gives_answer` if a clue or a hint spells out its own answer, whatever its case, accents or style of letter. Small capitals, and letters in circles or squares, count as plain letters. Lookalikes from other alphabets, such as a Cyrillic С for a C, don't, so they can get an answer past this check.
+
 ## What's proved, and what isn't
 
 Her *attempt* is all that's saved of her work on one puzzle. A *move* is one thing that she does to it, such as a write, a hint or an undo. Most proofs are about a move. It's only tested that each route makes the right move, saves what it leaves, and sends its reply or refusal and nothing more. A retry can get the first reply again, which may be out of date.
@@ -85,7 +87,7 @@ Her *attempt* is all that's saved of her work on one puzzle. A *move* is one thi
 - Proved: only the reveal route reads a letter of the answers, and it reveals just the square that she named. The grid in her view has the puzzle's shape and her own letters.
 - Proved in src/secrecy.stet, refusals included: the answers make no difference to a suggestion, a nudge, a hint, passing, taking a pass back or what a puzzle adds to her record. Her view, and the reply to a write, an undo or a reveal, depend on them only for a square that she asked to see and for whether the puzzle is solved. "Why am I stuck" depends on them only for which of her letters are right.
 - Proved: her record, suggestions and nudges never check her letters, in any puzzle. Nothing checks them but "why am I stuck", the setter's report and her view, which tells her whether a full grid is right.
-- Only tested: that a write or a reveal replies with her view as it then is, and that a clue or a hint that spells out its own answer is refused. That check misses some styles of letter, such as small capitals. Nothing else is checked about what a setter's words give away, and nothing about how long a reply takes.
+- Only tested: that a write or a reveal replies with her view as it then is, and that a clue or a hint that spells out its own answer is refused. Nothing else is checked about what a setter's words give away, and nothing about how long a reply takes.
 
 **Hints come one level at a time.**
 - Proved for every route: a save adds at most one hint to an attempt, and takes none back.

@@ -1,10 +1,9 @@
 // What a setter sends, and how it's checked and becomes a puzzle.
 import error
 import json { Json }
-import text_search
-import unicode
 import ./grid { Grid, Label, Rows, Slot, Square }
 import ./hints { Hints, Ladder }
+import ./lettering { Signs }
 import ./puzzle { Clue, ClueType, Crossing, Entry, Puzzle, Title }
 import ./solution { Solution }
 
@@ -76,16 +75,13 @@ fn Submission.clue_for(self, slot: Slot) -> SentClue {
   sent
 }
 
-// NFKC turns italic or bold letters into plain ones. The text is also read as it is, since NFKC
-// would join "Cafe™" into one word.
 fn spells_out(text: Str, answer: Str) -> Bool {
-  has_in_words(text, answer) or has_in_words(unicode.nfkc(text), answer)
+  Signs.all.any(signs => has_in_words(lettering.capitals(text, signs), answer))
 }
 
 // Returns whether a run of whole words makes up the answer, as "ice cream" or "C-A-T" can. Part of
 // a word doesn't count, since that's how a hidden-word clue works.
-fn has_in_words(text: Str, answer: Str) -> Bool {
-  capitals = text_search.fold(text).upper_ascii()
+fn has_in_words(capitals: Str, answer: Str) -> Bool {
   runs = capitals.bytes.chunks_by(byte => byte.is_letter())  // Words, and what's between them.
   for first in 0..runs.size {
     if not runs[first][0].is_letter() or is_ending(runs, first) { continue }
