@@ -1413,3 +1413,38 @@ test "small capitals, circles and squares don't hide an answer" with scenarios {
   text = each("The Cᴀᴛ in the Hat", "It is ᴄᴀᴛ", "🅲🅰🆃", "🅒🅐🅣", "𝐂𝐚𝐭™", "Sᴄᴀᴛᴛᴇʀ")
   expect_verdict("CAT", text, is_fair: text == "Sᴄᴀᴛᴛᴇʀ")
 }
+
+test "a clue isn't refused for the end of a contraction or a number" with scenarios {
+  (text, answer) = each(
+    ("Don't think of weight", "DON"),
+    ("L.A.'s and Miami's beaches have it", "SAND"),
+    ("Ma'am, I have a French friend", "AMI"),
+    ("My 4th tall tale", "MYTH"),
+    ("Dad´s on", "SON"),
+    ("You won't need a verb", "WON"),
+    ("Refuge for those who haven't a home", "HAVEN"),
+    ("J.R.'s car hides a mark", "SCAR"),
+    ("Ne'er a short time", "ERA"),
+    ("Jr.'s on the phone", "SON"),
+    (`"Jaws"'s on`, "SON"),
+  )
+
+  expect_verdict(answer, text, is_fair: true)
+}
+
+test "an apostrophe or a sign doesn't hide an answer" with scenarios {
+  (text, answer) = each(
+    ("The cat's toy", "CAT"),
+    ("The cat´s toy", "CAT"),
+    ("Say 'cat' twice", "CAT"),
+    ("C-A-T", "CAT"),
+    ("Dad's son", "SON"),
+    ("Spelt 's o n'", "SON"),
+    ("Don't go", "DONT"),
+    ("Yes, ma'am", "MAAM"),
+    ("L'amour", "AMOUR"),
+    ("Cafe™", "CAFE"),
+  )
+
+  expect_verdict(answer, text, is_fair: false)
+}
