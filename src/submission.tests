@@ -133,3 +133,45 @@ test "raised letters, flags' letters and signs can spell an answer too" {
   (text, answer) = each(("ᶦᶜᵉ", "ICE"), ("It's🆕here", "NEW"), ("🆗", "OK"), ("Cafe™", "TM"))
   expect spells_out(text, answer)
 }
+
+// What may stand between two words, by what one or two letters after it would be the ending of.
+const gaps_before_no_ending: List<Text> = [
+  " ",
+  ".",
+  " '",
+  "\u{a0}'",
+  "-'",
+  "–'",
+  "―'",
+  "' ",
+  "'.",
+  "4 ",
+  "4-'",
+  "4.",
+  ":‘",
+]
+
+const gaps_before_word_ending: List<Text> = ["'", "‘", ".'", "\"'", "''", "!)'", "™'", " Ω'", "4Ω'"]
+const gaps_before_number_ending: List<Text> = ["4", " 4", "-𝟒", " ๔", " 80'", " 80%'"]
+
+test "endings decide where an answer may start and stop, and what it may include" {
+  gap = each(gaps_before_no_ending + gaps_before_word_ending + gaps_before_number_ending)
+  ((first, head), middle) =
+    (each(("Don", "DON"), ("Zoë", "ZOE")), each("t", "x", "ts", "am", "the", "art"))
+  text = "Quiz {first}{gap.replace("'", each("'", "’", "´", "`"))}{middle} zoo"
+
+  tail = middle.upper_ascii()
+  is_ending = tail.size <= 2 and not gaps_before_no_ending.has(gap)
+  is_of_number = is_ending and gaps_before_number_ending.has(gap)
+  for last in ["", "ZOO"] {
+    expect spells_out(text, "{tail}{last}") == not is_ending
+    expect spells_out(text, "{head}{tail}{last}") == not is_of_number
+  }
+
+  splits_not = "{first}{gap}{middle}".replace("‘", "'").contains("n't")
+  for answer in [head, "QUIZ{head}"] { expect spells_out(text, answer) == not splits_not }
+  expect not spells_out(text, "{head}ZOO")
+
+  // None of that excuses the answer elsewhere in the text.
+  expect spells_out("{text}, {first}", head) and spells_out("{text} {middle}", tail)
+}
