@@ -31,7 +31,7 @@
 - Asking why she's stuck costs nothing when nothing is wrong.
 - A suggestion scores up to 500 for the share of the entry's squares that are filled crossings, 300 for her rate with its type, and 200 for the entries that it would give a letter to. A tie goes to the lowest number, with across before down.
 - A hint's words are the setter's, and may give letters away. Nothing checks that each hint is stronger than the last. The title or another entry's clue may contain an answer.
-- A clue or a hint spells out its answer if whole words in a row make it up, as in "ice cream" or "C-A-T". They may stop at an apostrophe, as in "cat's", but can't start with the end of a contraction or a number, so "Dad's on" is fair for SON.
+- The s of "80's" is a number's ending, as in "80s". A ‘ counts as an apostrophe only straight after a letter or digit, and otherwise opens a quotation.
 - A clue or a hint is read both with and without its signs, raised letters and flags, and is refused if either reading spells out the answer. So "Cafe™" gives away CAFE, "ᶜᵃᵗ" CAT, "🆕" NEW and "🇮🇹" IT. © and ® aren't letters.
 - A nudge skips entries that have no hints left. A second nudge may stay on the same clue, up to its strongest hint, unless she passes on it and another comes first.
 - Only the letters count toward ending a pass. Writing the same letters again, revealing a letter that she already has, or being told that the entry is wrong leaves it passed.

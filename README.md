@@ -77,7 +77,10 @@ A retry of a refusal that isn't remembered is a new move, and may be accepted.
 
 A grid is up to 25 by 25 capital letters, with `#` for a block, and is numbered as in a newspaper. Each run of two or more letters needs a clue and 1 to 5 hints, gentlest first, of up to 400 bytes each. Its type is `definition`, `fill_in_the_blank`, `trivia`, `pun`, `anagram`, `charade`, `container`, `deletion`, `hidden`, `homophone`, `reversal`, `double_definition`, `cryptic_definition` or `other`. A puzzle's JSON may be up to 2 MiB, counting its escapes. A member may submit 200,000 clues and start 10,000 puzzles. All the data has to fit in memory. Data from before passing or undo still loads. Back it up before you upgrade, since those versions won't start on it once this one has saved a write.
 
-A puzzle gets 400 `gives_answer` if a clue or a hint spells out its own answer, whatever its case, accents or style of letter. Small capitals, and letters in circles or squares, count as plain letters. Lookalikes from other alphabets, such as a Cyrillic С for a C, don't, so they can get an answer past this check.
+A puzzle gets 400 `gives_answer` if a clue or a hint spells out its own answer, whatever its case, accents or style of letter. Small capitals, and letters in circles or squares, count as plain letters. Lookalikes from other alphabets, such as a Cyrillic С for a C, don't, so they can get an answer past this check. No rule judges every clue rightly, and this is the one that's used:
+- An *ending* is a run of just one or two letters, straight after a digit or a joined apostrophe. An apostrophe is joined if a letter or digit comes before it, with no space, hyphen or dash between them. It may also be typed as ’, ´ or `` ` ``.
+- An answer can't start with an ending, include a number's ending, or stop in the middle of `n't`. So `Dad's on` is fair for SON, `My 4th` for MYTH, and `Don't` for DON.
+- Otherwise, whole words in a row spell it out, as in `ice cream` or `C-A-T`. They may stop at an apostrophe, as in `cat's`. Part of a word is fair, as in `Scatter` for CAT.
 
 ## What's proved, and what isn't
 

@@ -5,11 +5,20 @@ import unicode
 // A sign or a raised letter may be a footnote, as in "Cafe™", or part of what's said, as in "ᶜᵃᵗ".
 pub type Signs = ignored | spelled
 
-// Returns the text with its letters as A to Z, where they can be.
+// Returns the text with its letters as A to Z where they can be, and its apostrophes as '.
 pub fn capitals(text: Str, signs: Signs) -> Text {
-  var plain = ""
+  var plain = "", previous = ' '
   for char in text.chars {
-    if Int(char) < 128 { plain.push_char(char) } else { plain.add(read(char, signs)) }
+    match char {
+      '’' | '´' | '`' => plain.push('\'')
+
+      // This opens a quotation, unless it's a slip for an apostrophe.
+      '‘' if not (unicode.is_letter(previous) or unicode.is_digit(previous)) => plain.push('"')
+      '\0'..='\u{7f}' => plain.push_char(char)
+      else => plain.add(read(char, signs))
+    }
+
+    previous = char
   }
 
   text_search.fold(plain).upper_ascii()

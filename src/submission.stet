@@ -1,6 +1,7 @@
 // What a setter sends, and how it's checked and becomes a puzzle.
 import error
 import json { Json }
+import unicode
 import ./grid { Grid, Label, Rows, Slot, Square }
 import ./hints { Hints, Ladder }
 import ./lettering { Signs }
@@ -79,31 +80,58 @@ fn spells_out(text: Str, answer: Str) -> Bool {
   Signs.all.any(signs => has_in_words(lettering.capitals(text, signs), answer))
 }
 
-// Returns whether a run of whole words makes up the answer, as "ice cream" or "C-A-T" can. Part of
+// Returns whether whole words in a row make up the answer, as "ice cream" or "C-A-T" can. Part of
 // a word doesn't count, since that's how a hidden-word clue works.
 fn has_in_words(capitals: Str, answer: Str) -> Bool {
-  runs = capitals.bytes.chunks_by(byte => byte.is_letter())  // Words, and what's between them.
-  for first in 0..runs.size {
-    if not runs[first][0].is_letter() or is_ending(runs, first) { continue }
+  words = words_in(capitals)
+  for first, start in words {
+    if start.ending_of is not none { continue }
     var rest = answer.bytes
-    for run in runs[first..] {
-      if not run[0].is_letter() { continue }
-      rest = rest.strip_prefix(run) else break
-      if rest.is_empty() { return true }
+    for word in words[first..] {
+      if word.ending_of is some(:number) { break }
+      rest = rest.strip_prefix(word.letters) else break
+      if rest.is_empty() and not word.stops_in_not { return true }
     }
   }
 
   false
 }
 
-// Returns whether this run of letters only ends a contraction or a number, as in "isn't" or "4th".
-fn is_ending(runs: [[u8]], at: Size) -> Bool {
-  gap = runs.get(at - 1) else return false
-  letters = runs[at].utf8_lossy()
-  if gap[gap.size - 1].is_digit() { return letters is "S" | "ST" | "ND" | "RD" | "TH" }
+// What an ending belongs to. It's a word in "Dad's", and a number in "4th" or "80's".
+type Stem = word | number
 
-  // An apostrophe joins them to a word or a number. After anything else, it opens a quotation.
-  before = gap.strip_suffix("'") else return false
-  is_joined = if before.last() is some(byte) { byte.is_digit() } else { at > 1 }
-  is_joined and letters is "S" | "T" | "D" | "M" | "LL" | "RE" | "VE"
+// A run of letters. `stops_in_not` is for one that stops in the middle of "n't".
+data Word { letters: [u8], ending_of: Stem?, stops_in_not: Bool }
+
+fn words_in(capitals: Str) -> List<Word> {
+  var words = List<Word>(), end = 0
+  for run in capitals.bytes.chunks_by(byte => byte.is_letter()) {
+    start = end
+    end += run.size
+    if not run[0].is_letter() { continue }
+    words.push(Word {
+      letters: run,
+      ending_of: if run.size <= 2 { stem_in(capitals[..start]) } else { none },
+      stops_in_not: capitals[end - 1..].starts_with("N'T"),
+    })
+  }
+
+  words
+}
+
+// Returns none unless the text ends with a digit or a joined apostrophe.
+fn stem_in(text: Str) -> Stem? {
+  var rest = text
+  last = try rest.next_back()
+  if last != '\'' {
+    return if unicode.is_digit(last) { :number } else { none }
+  }
+
+  while rest.next_back() is some(char) {
+    if unicode.is_digit(char) { return :number }
+    if unicode.is_letter(char) { return :word }
+    if char.is_space() or unicode.category(char) is :dash_punctuation { break }
+  }
+
+  none
 }
