@@ -41,16 +41,14 @@ fn check_empty_key() {
   if exec.wait_for_end(server) is not :exited(2) { panic("an empty key wasn't refused") }
 }
 
-// Returns a full-sized grid of two-letter entries, each with as much text as is allowed. The text
-// is made of near misses of the answer, which are the slowest to check.
-fn largest_puzzle() -> Puzzle {
+// Returns a full-sized grid of two-letter entries, each with this text as its clue and five hints.
+fn largest_puzzle(text: Text) -> Puzzle {
   var rows = List<Row>()
 
   // allow(slow-guard): a row has only 25 letters to check.
   for row in 0..max_side - 1 { rows.push("AB#".repeat(max_side)[row..row + max_side]) }
   rows.push("AB#".repeat(8) + "#")
 
-  text = "a ".repeat(200)
   clues = Grid { rows }.slots().map(slot => {
     Clue { entry: "{slot.label}", clue: text, hints: List.filled(5, text) }
   })
@@ -58,15 +56,79 @@ fn largest_puzzle() -> Puzzle {
   Puzzle { title: "The largest", grid: rows, clues }
 }
 
-fn main() {
+fn join(name: Str) -> web.Client {
   url = settings.url("URL") else panic("URL isn't set")
   var api = web.Client { site: web.site(url) }
-  var server = start()
-  login = Login { name: "ann", password: "a long password" }
+  login = Login { name, password: "a long password" }
   token = api.post_json<Joined>("/join", json.encode(login)).token
   api.auth = web.bearer_from_secret(copy token, url)
+  api
+}
 
-  sent = largest_puzzle()
+// Sends a request under a key, and returns the reply. It fails unless that's a 2xx.
+fn send_keyed(api: web.Client, method: Str, path: Url, key: Str, body: web.Body = :empty) -> Text {
+  api.request(path, web.Request { method, headers: [("Idempotency-Key", key)], body }).lossy_text()
+}
+
+fn send_twice(api: web.Client, method: Str, path: Url, key: Str) -> json.Doc {
+  first = send_keyed(api, method, path, key)
+  if send_keyed(api, method, path, key) != first { panic("a retry got another reply") }
+  json.parse(first)
+}
+
+// Once its memory is half full, the store keeps no reply of over 2,000 bytes.
+fn check_retries_in_short_memory() {
+  server = start([
+    exec.EnvVar { name: "STET_MEMORY", value: "256M" },
+    exec.EnvVar { name: "DATA", value: "short" },
+  ])
+
+  (sam, ann, text) = (join("sam"), join("ann"), "x".repeat(400))
+  clue = Clue { entry: "1-across", clue: text, hints: List.filled(5, text) }
+  cat = Puzzle { title: "Cat", grid: ["CAT"], clues: [clue] }
+  id = sam.post_json<Published>("/puzzles", json.encode(cat)).id
+  filler = json.encode(largest_puzzle(text))
+  for _ in 0..100 { _ = sam.post_json<Published>("/puzzles", filler) }
+
+  _ = send_keyed(ann, "PUT", "/puzzles/{id}/entries/1-across", "b", :json(`{"letters":"B.."}`))
+  for _ in 0..3 { _ = ann.post("/puzzles/{id}/nudge", :empty) }
+  nudged = send_twice(ann, "POST", "/puzzles/{id}/nudge", "nudge")
+  shown = json.parse(ann.get("/puzzles/{id}").body)
+  for entry in [nudged.at("suggestion"), shown.at("entries").item(0)] {
+    if entry.at("entry").text() != "1-across" or entry.at("hints").items().count() != 4 {
+      panic("the fourth nudge didn't give her four hints")
+    }
+  }
+
+  told = send_twice(ann, "POST", "/puzzles/{id}/stuck", "stuck")
+  if told.at("blocks").int() != 0 { panic("the entry blocks another") }
+  hinted = send_twice(ann, "PUT", "/puzzles/{id}/entries/1-across/hints/5", "hint")
+  passed = send_twice(ann, "PUT", "/puzzles/{id}/entries/1-across/passed", "pass")
+  back = send_twice(ann, "DELETE", "/puzzles/{id}/entries/1-across/passed", "back")
+  for entry in [
+    told.at("wrong_entry"),
+    hinted.root(),
+    passed.at("suggestion"),
+    back.at("suggestion"),
+  ] {
+    if entry.at("entry").text() != "1-across" { panic("a reply named another entry") }
+  }
+
+  // A write's reply is too large to keep now, which shows that memory was short.
+  _ = send_keyed(ann, "PUT", "/puzzles/{id}/entries/1-across", "c", :json(`{"letters":"C.."}`))
+  latest = ann.post("/puzzles/{id}/undo", :empty).lossy_text()
+  retry = send_keyed(ann, "PUT", "/puzzles/{id}/entries/1-across", "c", :json(`{"letters":"C.."}`))
+  if retry != latest { panic("a retried write didn't get the puzzle as it is now") }
+  _ = exec.stop(server, :kill, 0s)
+}
+
+fn main() {
+  check_retries_in_short_memory()
+  var server = start()
+  var api = join("ann")
+
+  // Near misses of the answer are slow to check.
+  sent = largest_puzzle("a ".repeat(200))
   id = api.post_json<Published>("/puzzles", json.encode(sent)).id
   wrong_letters = web.Request { method: "PUT", body: :json(`{"letters":"Z."}`) }
   for clue in sent.clues {
