@@ -620,7 +620,10 @@ test "asking for a square under a new key doesn't store a copy of the puzzle" wi
 }
 
 // This finds a new route by itself, unless it needs another body or other parameters.
-test "on every route, a key stores under 20 KB, and a retry gets the same reply" with scenarios {
+//
+// Once its memory is half full, the store keeps no reply of over 2,000 bytes. The whole puzzle can
+// be shown afresh then, but any other reply has to be made from less than that.
+test "on every route, a key stores under 2 KB, and a retry gets the same reply" with scenarios {
   set_time_limit(120s)
   with_server(() => {
     (ann, path) = (sign_up("ann"), publish(sign_up("sam"), wordy_puzzle()))
@@ -639,7 +642,12 @@ test "on every route, a key stores under 20 KB, and a retry gets the same reply"
       (first, retry) = (keyed.call(method, target, body), keyed.call(method, target, body))
       expect first.status() == if rest == "/report" { 403 } else { 200 }
       expect retry.status() == first.status() and retry.body == first.body
-      expect stored_bytes() - before < 20_000
+      expect stored_bytes() - before < 2_000
+      if first.body == ann.get(path).body { continue }
+
+      // Nor does a late retry tell her anything about letters that she has written since.
+      _ = fill_in(ann, path, "1-across", "X".repeat(24) + ".")
+      if method != "GET" { expect keyed.call(method, target, body).body == first.body }
     }
   })
 }
