@@ -19,6 +19,7 @@
 13. If I undo straight after a write that changed my grid, I have the grid that I had before it.
 14. An undo changes no square that my last write didn't change.
 15. Within README.md's limits, a move that I send again under its key changes nothing, whether it was done or refused.
+16. A retry never tells me more about my letters than the first reply and my view of the puzzle do.
 
 ## Other rules
 - An entry is finished once every square has a letter, even a wrong one.

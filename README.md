@@ -66,7 +66,7 @@ Her record takes her letters on trust, so that she can't test a guess with it. I
 
 "Why am I stuck" names the wrong entry that blocks the most. A tie goes to the fewest empty squares, then to the most wrong letters, and then to the lowest number, across before down. Where a shared letter is the only wrong one in both entries, that's a guess. With CAT right across and then BOW for COW down, it names the across entry, which loses its credit.
 
-A write that's sent again within a day under the same `Idempotency-Key` isn't done twice. It gets the first reply, or the puzzle as it is now if that reply was over 16 KiB. A member may use 10,000 keys a day, and then gets 429 for a new one.
+A write that's sent again within a day under the same `Idempotency-Key` isn't done twice. It gets the first reply. For a nudge, a hint, a pass, taking one back or "why am I stuck", that holds however full the server is, unless an earlier version sent the reply and couldn't keep it, which gets 409 `already_done`. Writing letters, an undo or a reveal gets the puzzle as it is now if the first reply was over 16 KiB, or over 2,000 bytes while the server's memory was half full. A member may use 10,000 keys a day, and then gets 429 for a new one.
 
 A move that was refused with 400, 404 or 409 gets that refusal again under its key for a day, and changes nothing. Other refusals, such as a missing setter key, may be retried. A refusal isn't always remembered:
 - A key remembers only its latest request, so give each move its own. A different request may use the key of a refused one. If that's done, a retry of the first gets 409 `key_reused`. If it's refused too, the first is forgotten.
@@ -75,7 +75,7 @@ A move that was refused with 400, 404 or 409 gets that refusal again under its k
 
 A retry of a refusal that isn't remembered is a new move, and may be accepted.
 
-A grid is up to 25 by 25 capital letters, with `#` for a block, and is numbered as in a newspaper. Each run of two or more letters needs a clue and 1 to 5 hints, gentlest first, of up to 400 bytes each. Its type is `definition`, `fill_in_the_blank`, `trivia`, `pun`, `anagram`, `charade`, `container`, `deletion`, `hidden`, `homophone`, `reversal`, `double_definition`, `cryptic_definition` or `other`. A puzzle's JSON may be up to 2 MiB, counting its escapes. A member may submit 200,000 clues and start 10,000 puzzles. All the data has to fit in memory. Data from before passing or undo still loads. Back it up before you upgrade, since those versions won't start on it once this one has saved a write.
+A grid is up to 25 by 25 capital letters, with `#` for a block, and is numbered as in a newspaper. Each run of two or more letters needs a clue and 1 to 5 hints, gentlest first, of up to 400 bytes each. Its type is `definition`, `fill_in_the_blank`, `trivia`, `pun`, `anagram`, `charade`, `container`, `deletion`, `hidden`, `homophone`, `reversal`, `double_definition`, `cryptic_definition` or `other`. A puzzle's JSON may be up to 2 MiB, counting its escapes. A member may submit 200,000 clues and start 10,000 puzzles. All the data has to fit in memory. Data from before passing or undo still loads. Back it up before you upgrade, since those versions won't start on it once this one has saved a write. Any earlier version would answer a retry of this one's nudges and hints with their texts blank.
 
 A puzzle gets 400 `gives_answer` if a clue or a hint spells out its own answer, whatever its case, accents or style of letter. Small capitals, and letters in circles or squares, count as plain letters. Lookalikes from other alphabets, such as a Cyrillic С for a C, don't, so they can get an answer past this check. No rule judges every clue rightly, and this is the one that's used:
 - An *ending* is a run of just one or two letters, straight after a digit or a joined apostrophe. An apostrophe is joined if a letter or digit comes before it, with no space, hyphen or dash between them. It may also be typed as ’, ´ or `` ` ``.

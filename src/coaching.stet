@@ -12,6 +12,7 @@ import ./record { Record }
 import ./solution { Solution }
 import ./solving { change_attempt, change_grid }
 import ./state { database }
+import ./views { AboutEntry }
 
 pub fn add_routes(edit router: http.Router<Text>) {
   router.read("GET /puzzles/:id/next", suggest)
@@ -44,6 +45,36 @@ fn suggest(caller: SignedIn<Text>, request: Request, id: Str) -> Advice {
   })
 }
 
+// This is for a move that replies with one entry. Once memory is short, the store keeps only 2,000
+// bytes for a retry. So it keeps the reply with its texts blank, and they're put back to send it.
+fn change_entry<R: AboutEntry + Json + Owned>(
+  caller: SignedIn<Text>,
+  request: Request,
+  id: Str,
+  move: fn(Puzzle, edit Attempt) -> R fails error.Error,
+) -> Response {
+  kept = change_attempt(caller, request, id, (puzzle, attempt) => {
+    var reply = move(puzzle, edit attempt)
+    reply.edit_entry(view => view.blank_texts())
+    http.json_of(200, reply)
+  })
+
+  // A version from before passing kept its replies whole, with no `passed`.
+  body = kept.bytes() else panic("a move's reply has no token")
+  var reply = json.decode<R>(body) catch _ { return kept }
+
+  state = database.state()
+  (puzzle, attempt) = (state.puzzle(id), access.viewer_for(caller).attempt(state, id))
+  reply.edit_entry(view => {
+    // Her hints are only gone if she has just left.
+    if attempt.hint_level(view.entry) < view.hints.size { fail error.new(401) }
+    view.restore_texts(puzzle.entry(view.entry), attempt)
+  })
+
+  response = http.json_of(200, reply)
+  if kept.is_repeat { response.as_repeat() } else { response }
+}
+
 // This is for a move that replies with a suggestion. It's given her record from her other puzzles.
 fn change_and_advise(
   caller: SignedIn<Text>,
@@ -56,9 +87,7 @@ fn change_and_advise(
 
   // This may read years of puzzles, so it's kept out of the change, which other writers wait for.
   elsewhere = database.read(request, state => access.viewer_for(caller).record(state, except: id))
-  change_attempt(caller, request, id, (puzzle, attempt) => {
-    http.json_of(200, move(puzzle, edit attempt, elsewhere))
-  })
+  change_entry(caller, request, id, (puzzle, attempt) => move(puzzle, edit attempt, elsewhere))
 }
 
 pub fn nudge(caller: SignedIn<Text>, request: Request, id: Str) -> Response {
@@ -97,8 +126,8 @@ pub fn give_hint(
 ) -> Response {
   claim before moves.take_hint(_, _, named, asked) { named.label == entry and asked == level }
 
-  change_attempt(caller, request, id, (puzzle, attempt) => {
-    http.json_of(200, moves.take_hint(puzzle, edit attempt, puzzle.entry(entry), level))
+  change_entry(caller, request, id, (puzzle, attempt) => {
+    moves.take_hint(puzzle, edit attempt, puzzle.entry(entry), level)
   })
 }
 
@@ -119,9 +148,7 @@ pub fn reveal_square(
 }
 
 pub fn explain_stuck(caller: SignedIn<Text>, request: Request, id: Str) -> Response {
-  change_attempt(caller, request, id, (puzzle, attempt) => {
-    http.json_of(200, moves.ask_why(puzzle, edit attempt))
-  })
+  change_entry(caller, request, id, (puzzle, attempt) => moves.ask_why(puzzle, edit attempt))
 }
 
 data TypeRecord { clue_type: ClueType, tried: Int, solved_unaided: Int }

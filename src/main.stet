@@ -26,6 +26,8 @@
 //   `blockers.worst` claims that she isn't.
 // - A move that was refused is made when it's sent again under its key. `main` has the store keep
 //   refusals, and tunnel.tests retries every kind of move.
+// - A retry loses the entry that her first reply named, or checks her letters again. The reply is
+//   kept in a form that always fits, and `coaching.change_entry` only puts its texts back.
 // - A member fills the store with the replies that are kept for retries. `main` limits their size
 //   and their number.
 // - Someone publishes without the setter key. `State.publish` needs an `access.Setter`.
@@ -131,7 +133,7 @@ fn main() {
 
   http_config = http.Config {
     max_body: 65_536,
-    max_kept_response: 16_384,  // This fits any reply that's about one entry, such as a nudge.
+    max_kept_response: 16_384,  // A larger view of a puzzle is made afresh for a retry.
     logged_params: ["id"],      // The log shows each write's :id, so it mustn't be a secret.
   }
 

@@ -1456,3 +1456,15 @@ test "an apostrophe or a sign doesn't hide an answer" with scenarios {
 
   expect_verdict(answer, text, is_fair: false)
 }
+
+test "a nudge that races her leaving gets its hint or 401" with scenarios {
+  with_ring((ann, path) => {
+    replies = simulate(only: [:slow], () => tasks.map_index(2, i => {
+      if i == 0 { ann.post("{path}/nudge", "") } else { ann.delete("/me") }
+    }))
+
+    if replies[0].status() != 401 {
+      expect replies[0].json_at("suggestion.hints") == `["Gentle 1-across"]`
+    }
+  })
+}

@@ -9,7 +9,7 @@ import ./grid { Label }
 import ./puzzle { Entry, Puzzle }
 import ./record { Record }
 import ./suggestions
-import ./views { EntryView, PuzzleView }
+import ./views { AboutEntry, EntryView, PuzzleView }
 
 // Anything but a letter erases its square.
 pub fn fill_in(puzzle: Puzzle, edit attempt: Attempt, entry: Entry, letters: Str) -> PuzzleView {
@@ -105,7 +105,17 @@ pub fn reveal_square(
 
 // It doesn't say which entries are blocked, since that would point to the wrong squares.
 pub data Explanation { wrong_entry: EntryView?, blocks: Int }
-pub Explanation is Json { writes_null = true }
+
+pub Explanation is Json {
+  writes_null = true
+  is_saved = true
+}
+
+pub Explanation is AboutEntry {
+  fn edit_entry(edit self, change: fn(edit EntryView) fails error.Error) {
+    if edit @wrong_entry is some(view) { change(edit view) }
+  }
+}
 
 pub fn ask_why(puzzle: Puzzle, edit attempt: Attempt) -> Explanation {
   // She's shown the worst entry, and that counts as help with it.
@@ -130,7 +140,17 @@ pub fn ask_why(puzzle: Puzzle, edit attempt: Attempt) -> Explanation {
 
 pub data Suggestion { entry: format.Flat<EntryView>, filled_crossings: Int, opens: Int }
 pub data Advice { suggestion: Suggestion? }
-pub Advice is Json { writes_null = true }
+
+pub Advice is Json {
+  writes_null = true
+  is_saved = true
+}
+
+pub Advice is AboutEntry {
+  fn edit_entry(edit self, change: fn(edit EntryView) fails error.Error) {
+    if edit @suggestion is some(sent) { change(edit sent.entry.value) }
+  }
+}
 
 spec fn Advice.leaves_her_a_square(self) -> Bool {
   if @suggestion is some(sent) { sent.entry.value.letters.has('.') } else { true }

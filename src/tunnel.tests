@@ -32,6 +32,8 @@ fn Tunnel.retry(self, at: Size) {
   again = call.send()
   expect again.status() == first.status() and again.body == first.body
   expect scenarios.stored_rows("attempts") == saved
+  expect not first.contains("x-already-done")
+  expect again.contains("x-already-done") == (first.status() == 200)
 }
 
 fn Tunnel.call_for(self, step: Step) -> Call {
