@@ -131,6 +131,10 @@ Her *attempt* is all that's saved of her work on one puzzle. A *move* is one thi
 - Proved: an undo is refused exactly when nothing is remembered, and then changes nothing. Otherwise it puts back each remembered square that isn't revealed, changes no other, and leaves nothing to undo. It never changes her hints or what she was told.
 - Only tested: that older data has nothing to undo, and that undoing survives restarts, crashes, retries and requests that are sent at once.
 
+**A retry changes nothing, and tells her nothing new.**
+- Proved: an entry that's kept without its texts is the same as it was once they're put back, whatever she has done since. Putting them back changes nothing else in it, and adds no hint.
+- Only tested: that the store keeps a reply or a refusal and doesn't make the move again, and that a retry is sent what was kept.
+
 **Nobody publishes without the setter key.**
 - Proved: once the server has a key, a value is accepted exactly when it's that key, and a member is let in to publish only after one was accepted. Code outside src/state.stet that adds a puzzle without that check doesn't compile.
 - Only tested: reading the setting and the header, refusing a short key, and that the key is never in a reply, a log or the stored data.

@@ -46,6 +46,10 @@ pub fn EntryView.blank_texts(edit self) {
 pub fn EntryView.restore_texts(edit self, entry: Entry, attempt: Attempt) {
   require @hints.size <= attempt.hint_level(entry.label)
 
+  // It tells her nothing new about her letters, and shows no further hint.
+  claim identical(self, EntryView { ..old self, clue: @clue, hints: @hints })
+  claim @hints.size == (old @hints).size
+
   @clue = entry.clue
   @hints = attempt.hints_taken(entry)[..@hints.size]
 }
