@@ -1,7 +1,7 @@
 # Notes
 
 ## Open questions
-- Should an undo take back a square that she has had revealed since the write? The ticket puts back each square that the write changed, whatever she has asked for since. But a revealed square stays revealed, and rule 3 rests on that. So an undo leaves that square, as erasing does, and puts back the others. If there are no others, it still gets 200 and is used up.
+None.
 
 ## What must always hold
 1. I'm never shown a letter that I haven't entered or asked to see.
@@ -20,6 +20,7 @@
 14. An undo changes no square that my last write didn't change.
 15. Within README.md's limits, a move that I send again under its key changes nothing, whether it was done or refused.
 16. A retry never tells me more about my letters than the first reply and my view of the puzzle do.
+17. An undo leaves a square that I've had revealed since the write.
 
 ## Other rules
 - An entry is finished once every square has a letter, even a wrong one.
@@ -37,6 +38,7 @@
 - A nudge skips entries that have no hints left. A second nudge may stay on the same clue, up to its strongest hint, unless she passes on it and another comes first.
 - Only the letters count toward ending a pass. Writing the same letters again, revealing a letter that she already has, or being told that the entry is wrong leaves it passed.
 - Passing on an entry again makes it her most recent pass, but a retry under the same `Idempotency-Key` doesn't, and doesn't bring back a pass that has ended.
+- An undo whose squares have all been revealed still gets 200, and is used up.
 - An undo ends the passes of the entries whose letters it changes, and doesn't bring back one that the write ended.
 - A published puzzle can't be corrected or withdrawn, and stays even if its setter leaves.
 - A puzzle is started, for her limit and for its report, once she has entered a letter, had help or passed, even if she takes the letter or the pass back. A report leaves out the setter, and members who have left.

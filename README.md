@@ -33,6 +33,10 @@ Then solve it:
 
 **Set `SETTER_KEY` before you open the service to the public.** Without it, anyone can join and fill the server with puzzles, which can't be removed. With it, `POST /puzzles` also needs a `Setter-Key` header with exactly that value, and otherwise gets 403 `setter_key`. No other route needs it. The server won't start if it's under 16 bytes, even empty. Make it random, as with `openssl rand -hex 16`. A header can't carry a line break, or a space at either end, so a key with one lets nobody publish.
 
+**A setter key doesn't stop strangers from filling the server.** Anyone can still join and start puzzles, and their attempts are kept until they leave. Once memory is full, solvers get 507.
+
+A token lasts 30 days. A retried `POST /join` gets 409 `taken`, even under the same `Idempotency-Key`, so she has to log in instead. From ten minutes after she logs in, `DELETE /me` needs her `password`.
+
 ## Routes
 
 | Route | What it does |
@@ -62,9 +66,9 @@ Every entry that she's shown says whether it's `passed`. A pass lasts until she 
 2. Entries that aren't passed, by score.
 3. Passed entries that have had a hint, by the fewest hints and then the oldest pass.
 
-Her record takes her letters on trust, so that she can't test a guess with it. It counts an entry as solved unaided once it's finished with no help. That credits a wrong entry until she's told of it. A solved puzzle's list and the setter's report credit only right entries.
+Her record takes her letters on trust, so that she can't test a guess with it. It counts an entry as solved unaided once it's finished with no help. That credits a wrong entry until she's told of it. A solved puzzle's list and the setter's report credit only right entries. Both her record and the report go by the letters that she has now, so clearing an entry takes its credit out of them, even in a puzzle that she had solved.
 
-"Why am I stuck" names the wrong entry that blocks the most. A tie goes to the fewest empty squares, then to the most wrong letters, and then to the lowest number, across before down. Where a shared letter is the only wrong one in both entries, that's a guess. With CAT right across and then BOW for COW down, it names the across entry, which loses its credit.
+"Why am I stuck" names the wrong entry that blocks the most. A tie goes to the fewest empty squares, then to the most wrong letters, and then to the lowest number, across before down. Where a shared letter is the only wrong one in both entries, that's a guess. With CAT right across and then BOW for COW down, it names the across entry, which loses its credit. A half-written wrong word can put the blame on a right one too, as `PI.` down does over that CAT.
 
 A write that's sent again within a day under the same `Idempotency-Key` isn't done twice. It gets the first reply. For a nudge, a hint, a pass, taking one back or "why am I stuck", that holds however full the server is, unless an earlier version sent the reply and couldn't keep it, which gets 409 `already_done`. Writing letters, an undo or a reveal gets the puzzle as it is now if the first reply was over 16 KiB, or over 2,000 bytes while the server's memory was half full. A member may use 10,000 keys a day, and then gets 429 for a new one.
 

@@ -21,6 +21,7 @@
 //   does.
 // - An undo changes a square that her last write didn't. `moves.fill_in` claims what's remembered,
 //   `moves.undo` that only that goes back, and the other moves that they leave it alone.
+// - An undo takes back a square that she has had revealed since. `State.rules` keeps it revealed.
 // - Someone else sees or changes her letters. access.stet and `State.rules` refuse that.
 // - She's told that a right entry is wrong, or is shown a wrong one ahead of a worse one.
 //   `blockers.worst` claims that she isn't.

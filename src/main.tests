@@ -1468,3 +1468,31 @@ test "a nudge that races her leaving gets its hint or 401" with scenarios {
     }
   })
 }
+
+test "a retried join finds its name taken, and a token lasts 30 days" with scenarios {
+  with_server(() => {
+    (keyed, form) =
+      (anonymous().with_header("idempotency-key", "k"), "name=ann&password=a+long+one")
+    ann = anonymous().with_login(keyed.post("/join", form, :form))
+    expect refusal(keyed.post("/join", form, :form)) == "409 taken"
+    wait(day * 30 - 1h)
+    expect ann.get("/record").status() == 200
+    wait(2h)
+    expect ann.get("/record").status() == 401
+  })
+}
+
+test "a half-written wrong word can put the blame on a right one" with scenarios {
+  with_ring((ann, path) => {
+    expect blamed_after(ann, path, [("1-across", "CAT"), ("1-down", "PI.")]) == "1-across blocks 1"
+  })
+}
+
+test "clearing an entry takes its credit out of her record and the report" with scenarios {
+  with_ring((ann, path) => {
+    fill_in_all(ann, path, ring_answers)
+    for (entry, _) in ring_answers { _ = fill_in(ann, path, entry, "...") }
+    expect ann.get("/record").json_at("types") == "[]"
+    expect log_in("sam").get("{path}/report").int_at("clues.0.solved_unaided") == 0
+  })
+}
