@@ -136,8 +136,8 @@ Her *attempt* is all that's saved of her work on one puzzle. A *move* is one thi
 - Only tested: that older data has nothing to undo, and that undoing survives restarts, crashes, retries and requests that are sent at once.
 
 **A retry changes nothing, and tells her nothing new.**
-- Proved: an entry that's kept without its texts is the same as it was once they're put back, whatever she has done since. Putting them back changes nothing else in it, and adds no hint.
-- Only tested: that the store keeps a reply or a refusal and doesn't make the move again, and that a retry is sent what was kept.
+- Proved: an entry that's kept without its texts is the same as it was once they're put back, whatever moves she has made since. Putting them back changes nothing else in it, and adds no hint.
+- Only tested: that the store keeps a reply or a refusal and doesn't make the move again, that a kept reply is small enough and is read back as it was written, and that a retry is sent it.
 
 **Nobody publishes without the setter key.**
 - Proved: once the server has a key, a value is accepted exactly when it's that key, and a member is let in to publish only after one was accepted. Code outside src/state.stet that adds a puzzle without that check doesn't compile.

@@ -1,5 +1,7 @@
 # Reviews
 
+Bugs 1 to 5 below have been fixed, and so has the refusal of `Don't` for DON. The owner has decided that the other points stay as they are.
+
 ## 2027-01-08, at b238bcf
 
 Three small bugs, each seen in the built server.
