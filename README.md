@@ -119,7 +119,7 @@ Her *attempt* is all that's saved of her work on one puzzle. A *move* is one thi
 - Only tested: recording and counting passes for the report, that passes don't change a score, and that they survive crashes, retries and requests that are sent at once.
 
 **The entry that's blamed is the worst.**
-- Proved: an entry is named exactly when some entry has a wrong letter. The one that's named is wrong, no other wrong entry blocks more, and ties go as NOTES.md says. `blocks` is how many it blocks. Being told counts as help with that entry.
+- Proved: an entry is named exactly when some entry has a wrong letter. The one that's named is wrong, no other wrong entry blocks more, and ties go by the order above. `blocks` is how many it blocks. Being told counts as help with that entry.
 - Only tested: that it counts against no other entry, and that if she writes one whole entry wrong and the rest right, that's the one named, unless its only wrong letter is shared.
 
 **Her letters are kept, and are hers.**
