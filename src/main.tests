@@ -11,8 +11,9 @@ import ./model { Model, Step }
 import ./paper { Paper, Shape }
 import ./samples
 import ./scenes {
-  fill_in, fill_in_all, grid_of, is_nothing_to_undo, log_in, pass_on, passed, publish, ring_answers,
-  show_square, sign_up, suggested, take_hint, take_pass_back, undo,
+  ask_why, fill_in, fill_in_all, grid_of, is_nothing_to_undo, log_in, nudge, pass_on, passed,
+  path_of, publish, ring_answers, show_square, sign_up, submit, suggested, take_hint,
+  take_pass_back, under_key, undo,
 }
 import ./submission { Submission }
 import ./tunnel { Tunnel }
@@ -196,12 +197,12 @@ test "only the square that she asks for is revealed, and it stays" with scenario
 
 test "she's told which entry is wrong, but not what it should be" with scenarios {
   with_ring((ann, path) => {
-    expect ann.post("{path}/stuck", "").body == `{"wrong_entry":null,"blocks":0}`
+    expect ask_why(ann, path).body == `{"wrong_entry":null,"blocks":0}`
     _ = fill_in(ann, path, "1-across", "CUT")
-    expect ann.post("{path}/stuck", "").text_at("wrong_entry.entry") == "1-across"
+    expect ask_why(ann, path).text_at("wrong_entry.entry") == "1-across"
 
     _ = fill_in(ann, path, "3-across", "NET")
-    told = ann.post("{path}/stuck", "")
+    told = ask_why(ann, path)
     expect told.text_at("wrong_entry.entry") == "3-across" and told.int_at("blocks") == 2
     expect told.text_at("wrong_entry.letters") == "NET" and not told.contains("WEB")
   })
@@ -210,7 +211,7 @@ test "she's told which entry is wrong, but not what it should be" with scenarios
 // Asks why she's stuck, once she has written these entries in order.
 fn blamed_after(solver: TestClient, path: Str, written: [(Text, Text)]) -> Text {
   fill_in_all(solver, path, written)
-  told = solver.post("{path}/stuck", "")
+  told = ask_why(solver, path)
   "{told.text_at("wrong_entry.entry")} blocks {told.int_at("blocks")}"
 }
 
@@ -266,7 +267,7 @@ test "her record credits a wrong guess until she's told of it, and a report neve
     report = log_in("sam").get("{monday}/report")
     expect report.int_at("solvers") == 1 and report.int_at("clues.0.solved_unaided") == 0
 
-    told = ann.post("{monday}/stuck", "")
+    told = ask_why(ann, monday)
     expect told.text_at("wrong_entry.entry") == "1-across" and told.int_at("blocks") == 1
     uncredited = `[{"type":"anagram","tried":1,"solved_unaided":0}]`
     expect ann.get("/record").json_at("types") == uncredited
@@ -329,19 +330,19 @@ test "a nudge takes her letters on trust, in any puzzle, until she's told otherw
     (monday, tuesday) = (publish(sam, sent), publish(sam, sent))
     _ = fill_in(ann, monday, "1-across", letters)
     _ = fill_in(ann, monday, "2-across", "GO")
-    expect ann.post("{monday}/nudge", "").text_at("suggestion.entry") == "3-across"
+    expect nudge(ann, monday).text_at("suggestion.entry") == "3-across"
 
     // With a hint for each type, only her anagram on Monday can tell them apart.
     _ = take_hint(ann, monday, "4-across", 1)
-    if asks_why { _ = ann.post("{monday}/stuck", "") }
-    expect ann.post("{tuesday}/nudge", "").text_at("suggestion.entry")
+    if asks_why { _ = ask_why(ann, monday) }
+    expect nudge(ann, tuesday).text_at("suggestion.entry")
       == if asks_why and letters == "XO" { "2-across" } else { "1-across" }
   })
 }
 
 test "nudges that are sent at once each give the next hint" with scenarios {
   with_ring((ann, path) => {
-    replies = simulate(only: [], () => tasks.map_index(3, _ => ann.post("{path}/nudge", "")))
+    replies = simulate(only: [], () => tasks.map_index(3, _ => nudge(ann, path)))
     expect replies.map(reply => reply.json_at("suggestion.hints")).sorted()
       == [`["Gentle 1-across","Strong 1-across"]`, `["Gentle 1-across"]`, `["Gentle 1-down"]`]
   })
@@ -352,22 +353,22 @@ test "each nudge gives one more hint on an unfinished entry, until they run out"
     _ = fill_in(ann, path, "1-across", "CAT")
     for entry in ["1-down", "2-down", "3-across"] {
       for level in 1..=2 {
-        nudged = ann.post("{path}/nudge", "")
+        nudged = nudge(ann, path)
         expect nudged.text_at("suggestion.entry") == entry
         expect nudged.int_at("suggestion.hints.size") == level
       }
     }
 
-    expect ann.post("{path}/nudge", "").body == `{"suggestion":null}`
+    expect nudge(ann, path).body == `{"suggestion":null}`
     expect ann.get("{path}/next").text_at("suggestion.letters") == "C.."
   })
 }
 
 test "whatever fails, a nudge that's retried under its key gives one hint" with scenarios {
   with_ring((ann, path) => {
-    keyed = ann.with_header("idempotency-key", "k")
-    _ = simulate(() => keyed.post("{path}/nudge", ""))
-    expect keyed.post("{path}/nudge", "").json_at("suggestion.hints") == `["Gentle 1-across"]`
+    keyed = under_key(ann, "k")
+    _ = simulate(() => nudge(keyed, path))
+    expect nudge(keyed, path).json_at("suggestion.hints") == `["Gentle 1-across"]`
     expect ann.get(path).json_at("entries.0.hints") == `["Gentle 1-across"]`
   })
 }
@@ -380,7 +381,7 @@ test "the setter, and nobody else, sees which clues needed help" with scenarios 
     _ = show_square(ann, path, "1-across", 1)
     for (entry, answer) in ring_answers { _ = fill_in(ann, path, entry, answer) }
     _ = fill_in(bo, path, "3-across", "NET")
-    _ = bo.post("{path}/stuck", "")
+    _ = ask_why(bo, path)
 
     report = sam.get("{path}/report")
     expect report.int_at("solvers") == 2
@@ -396,7 +397,7 @@ test "a report counts her from her first letter until she leaves" with scenarios
   with_ring((ann, path) => {
     (sam, report) = (log_in("sam"), "{path}/report")
     expect ann.get(path).status() == 200 and ann.get("{path}/next").status() == 200
-    expect ann.post("{path}/stuck", "").status() == 200
+    expect ask_why(ann, path).status() == 200
     expect fill_in(ann, path, "1-across", "...").status() == 200
     expect take_hint(ann, path, "1-across", 2).status() == 409
     expect sam.get(report).int_at("solvers") == 0
@@ -430,8 +431,8 @@ fn try_everything(solver: TestClient, path: Str) {
   expect fill_in(solver, path, "3-across", "ZZZ").status() == 200
   expect take_hint(solver, path, "1-across", 1).status() == 200
   expect show_square(solver, path, "1-across", 1).status() == 200
-  expect solver.post("{path}/stuck", "").status() == 200
-  expect solver.post("{path}/nudge", "").status() == 200
+  expect ask_why(solver, path).status() == 200
+  expect nudge(solver, path).status() == 200
   for entry in ["1-down", "2-down"] { expect pass_on(solver, path, entry).status() == 200 }
   expect take_pass_back(solver, path, "1-down").status() == 200
 }
@@ -484,11 +485,11 @@ test "nothing that Ann is sent depends on a letter that she hasn't entered or as
       published = worlds.secretly_either(
         owner: sam,
         outsiders: [ann, anonymous()],
-        () => sam.post("/puzzles", json.encode(samples.ring())),
-        () => sam.post("/puzzles", json.encode(samples.clued(["CUP", "A#I", "RUN"]))),
+        () => submit(sam, samples.ring()),
+        () => submit(sam, samples.clued(["CUP", "A#I", "RUN"])),
       )
 
-      path = "/puzzles/{published.text_at("id")}"
+      path = path_of(published)
       _ = show_square(sam, path, "1-across", 2)
       _ = publish(ann, samples.ring())
       try_everything(ann, path)
@@ -500,8 +501,8 @@ test "nothing that Ann is sent depends on a letter that she hasn't entered or as
 // The setter has to be able to tell the worlds apart. He pencils in a note, since Ann is made to
 // repeat his requests, and would rightly learn the secret if he entered it or had it revealed.
 fn publish_chair(sam: TestClient, answer: Row, note: Str) -> Reply {
-  reply = sam.post("/puzzles", json.encode(samples.clued([answer, "O#######", "W#######"])))
-  _ = fill_in(sam, "/puzzles/{reply.text_at("id")}", "1-down", note)
+  reply = submit(sam, samples.clued([answer, "O#######", "W#######"]))
+  _ = fill_in(sam, path_of(reply), "1-down", note)
   reply
 }
 
@@ -519,7 +520,7 @@ test "with every other square right or revealed, Ann can't tell what the last on
       () => publish_chair(sam, "CHAIRMEN", note: "Z.."),
     )
 
-    path = "/puzzles/{published.text_at("id")}"
+    path = path_of(published)
     expect fill_in(ann, path, "1-down", "COW").status() == 200
     expect fill_in(ann, path, "1-across", "CHAIRM..").status() == 200
     expect take_hint(ann, path, "1-across", 1).status() == 200
@@ -614,7 +615,7 @@ test "asking for a square under a new key doesn't store a copy of the puzzle" wi
     (ann, path) = (sign_up("ann"), publish(sign_up("sam"), wordy_puzzle()))
     _ = show_square(ann, path, "1-across", 1)
     before = stored_bytes()
-    expect show_square(ann.with_header("idempotency-key", "k"), path, "1-across", 1).status() == 200
+    expect show_square(under_key(ann, "k"), path, "1-across", 1).status() == 200
     expect stored_bytes() - before < 1_000
   })
 }
@@ -638,7 +639,7 @@ test "on every route, a key stores under 2 KB, and a retry gets the same reply" 
       _ = ann.put("{path}/entries/1-across", body)
       expect ann.get(path).text_at("grid.0").contains("Z")
 
-      (keyed, before) = (ann.with_header("idempotency-key", "{key}"), stored_bytes())
+      (keyed, before) = (under_key(ann, "{key}"), stored_bytes())
       (first, retry) = (keyed.call(method, target, body), keyed.call(method, target, body))
       expect first.status() == if rest == "/report" { 403 } else { 200 }
       expect retry.status() == first.status() and retry.body == first.body
@@ -657,20 +658,20 @@ test "a member has 10,000 keys a day, and can still write without one" with scen
   set_time_limit(5m)
   with_ring((ann, path) => {
     for key in 1..=10_001 {
-      reply = ann.with_header("idempotency-key", "{key}").post("{path}/stuck", "")
+      reply = ask_why(under_key(ann, "{key}"), path)
       expect reply.status() == if key <= 10_000 { 200 } else { 429 }
     }
 
     expect fill_in(ann, path, "1-across", "CAT").status() == 200
     wait(day + 1h)
-    expect ann.with_header("idempotency-key", "next").post("{path}/nudge", "").status() == 200
+    expect nudge(under_key(ann, "next"), path).status() == 200
   })
 }
 
 test "a late retry doesn't put her old letters back in a large puzzle" with scenarios {
   with_server(() => {
     (ann, path) = (sign_up("ann"), publish(sign_up("sam"), wordy_puzzle()))
-    keyed = ann.with_header("idempotency-key", "k")
+    keyed = under_key(ann, "k")
     expect fill_in(keyed, path, "1-across", "A".repeat(25)).status() == 200
     latest = fill_in(ann, path, "1-across", "B".repeat(25))
     expect fill_in(keyed, path, "1-across", "A".repeat(25)).body == latest.body
@@ -738,7 +739,7 @@ test "only the exact setter key publishes, and it's never sent back, logged or s
     with scenarios {
   with_keyed_server(right_key, () => {
     (sam, body) = (sign_up("sam"), json.encode(samples.monday()))
-    retrying = sam.with_header("idempotency-key", "k")
+    retrying = under_key(sam, "k")
     published = sending(retrying, [right_key]).post("/puzzles", body)
     expect published.status() == 201 and not published.contains(right_key)
 
@@ -770,8 +771,7 @@ test "with no setter key, the header is ignored" with scenarios {
 test "a setter key is measured in bytes, and taken as it's written" with scenarios {
   key = each("éééééééé", "hex:000000000000", "a key, with spaces")
   with_keyed_server(key, () => {
-    expect sending(sign_up("sam"), [key]).post("/puzzles", json.encode(samples.monday())).status()
-      == 201
+    expect submit(sending(sign_up("sam"), [key]), samples.monday()).status() == 201
   })
 }
 
@@ -860,8 +860,8 @@ test "passing needs a token, a puzzle and an entry" with scenarios {
 
 test "a late retry neither renews a pass nor takes back a later one" with scenarios {
   with_ring((ann, path) => {
-    passing = ann.with_header("idempotency-key", "pass")
-    taking_back = ann.with_header("idempotency-key", "back")
+    passing = under_key(ann, "pass")
+    taking_back = under_key(ann, "back")
     (made, ended) =
       (pass_on(passing, path, "1-across"), take_pass_back(taking_back, path, "1-across"))
     expect pass_on(passing, path, "1-across").body == made.body and passed(ann, path) == []
@@ -919,7 +919,7 @@ test "being told that an entry is wrong doesn't end its pass" with scenarios {
   with_ring((ann, path) => {
     _ = fill_in(ann, path, "1-down", ".X.")
     _ = pass_on(ann, path, "1-down")
-    expect ann.post("{path}/stuck", "").json_at("wrong_entry.passed") == "true"
+    expect ask_why(ann, path).json_at("wrong_entry.passed") == "true"
     expect passed(ann, path) == ["1-down"]
   })
 }
@@ -937,7 +937,7 @@ test "a pass that races the entry's last letters never leaves it passed" with sc
 
 // Returns the hint that a nudge gives, whose entry mustn't be left passed.
 fn nudged_hint(solver: TestClient, path: Str) -> Text {
-  reply = solver.post("{path}/nudge", "")
+  reply = nudge(solver, path)
   expect reply.json_at("suggestion.passed") == "false"
   reply.text_at("suggestion.hints.{reply.int_at("suggestion.hints.size") - 1}")
 }
@@ -1095,7 +1095,7 @@ test "her last write is kept between rides, for each solver and each puzzle" wit
 
 test "a late retry of an undo doesn't take back a later write" with scenarios {
   with_hard_ring((ann, path) => {
-    keyed = ann.with_header("idempotency-key", "k")
+    keyed = under_key(ann, "k")
     _ = fill_in(ann, path, "1-across", "CAT")
     first = undo(keyed, path)
     _ = fill_in(ann, path, "3-across", "WEB")
@@ -1110,8 +1110,8 @@ test "in a large puzzle, a late retry neither undoes a later write nor redoes an
     with scenarios {
   with_server(() => {
     (ann, path) = (sign_up("ann"), publish(sign_up("sam"), wordy_puzzle()))
-    writing = ann.with_header("idempotency-key", "write")
-    undoing = ann.with_header("idempotency-key", "undo")
+    writing = under_key(ann, "write")
+    undoing = under_key(ann, "undo")
     _ = fill_in(writing, path, "1-across", "A".repeat(25))
     emptied = undo(undoing, path)
     latest = fill_in(ann, path, "1-down", "B".repeat(25))
@@ -1212,7 +1212,7 @@ test "whatever fails, a write is kept with its undo, or neither is" with scenari
 test "whatever fails, an undo that's retried under its key is made once" with scenarios {
   with_ring((ann, path) => {
     fill_in_all(ann, path, [("1-across", "CAT"), ("1-down", "BOW")])
-    keyed = ann.with_header("idempotency-key", "k")
+    keyed = under_key(ann, "k")
     _ = simulate(() => undo(keyed, path))
     expect grid_of(undo(keyed, path)) == "CAT .#. ..."
     expect is_nothing_to_undo(undo(ann, path)) and grid_of(ann.get(path)) == "CAT .#. ..."
@@ -1246,7 +1246,7 @@ test "data with whole replies still loads, and a retry gets its reply" with scen
 
     replies = whole_replies.utf8_lossy()
     for key, (method, route) in moves_before_upgrade {
-      retry = ann.with_header("idempotency-key", "{key}").call(method, "{path}/{route}", "")
+      retry = under_key(ann, "{key}").call(method, "{path}/{route}", "")
       expect retry.status() == 200 and retry.body == replies.lines()[key]
     }
 
@@ -1256,7 +1256,7 @@ test "data with whole replies still loads, and a retry gets its reply" with scen
 
 test "a refused undo that's retried doesn't erase a later write" with scenarios {
   with_hard_ring((ann, path) => {
-    keyed = ann.with_header("idempotency-key", "a")
+    keyed = under_key(ann, "a")
     expect is_nothing_to_undo(undo(keyed, path))
     expect log_in("sam").get("{path}/report").int_at("solvers") == 0
 
@@ -1266,7 +1266,7 @@ test "a refused undo that's retried doesn't erase a later write" with scenarios 
     start([])
     expect is_nothing_to_undo(undo(keyed, path))
     expect grid_of(ann.get(path)) == "CAT .#. ..."
-    expect grid_of(undo(ann.with_header("idempotency-key", "new"), path)) == "... .#. ..."
+    expect grid_of(undo(under_key(ann, "new"), path)) == "... .#. ..."
   })
 }
 
@@ -1274,13 +1274,13 @@ fn refusal(reply: Reply) -> Text { "{reply.status()} {reply.text_at("error")}" }
 
 test "a refused hint or pass that's retried is refused again" with scenarios {
   with_hard_ring((ann, path) => {
-    hinting = ann.with_header("idempotency-key", "b")
+    hinting = under_key(ann, "b")
     expect refusal(take_hint(hinting, path, "1-across", 2)) == "409 hint_out_of_order"
     _ = take_hint(ann, path, "1-across", 1)
     expect refusal(take_hint(hinting, path, "1-across", 2)) == "409 hint_out_of_order"
     expect ann.get(path).int_at("entries.0.hints.size") == 1
 
-    passing = ann.with_header("idempotency-key", "c")
+    passing = under_key(ann, "c")
     _ = fill_in(ann, path, "1-across", "CAT")
     expect refusal(pass_on(passing, path, "1-across")) == "409 finished"
     _ = fill_in(ann, path, "1-across", "...")
@@ -1291,13 +1291,13 @@ test "a refused hint or pass that's retried is refused again" with scenarios {
 
 test "a refusal leaves its key free for a setter key, or for another request" with scenarios {
   with_keyed_server(right_key, () => {
-    (sam, body) = (sign_up("sam").with_header("idempotency-key", "e"), json.encode(hard_ring()))
+    (sam, body) = (under_key(sign_up("sam"), "e"), json.encode(hard_ring()))
     expect refusal(sam.post("/puzzles", body)) == "403 setter_key"
     published = sending(sam, [right_key]).post("/puzzles", body)
     expect published.status() == 201
 
-    ann = sign_up("ann").with_header("idempotency-key", "d")
-    path = "/puzzles/{published.text_at("id")}"
+    ann = under_key(sign_up("ann"), "d")
+    path = path_of(published)
     expect fill_in(ann, path, "1-across", "CA").status() == 400
     expect grid_of(fill_in(ann, path, "1-across", "CAT")) == "CAT .#. ..."
   })
@@ -1328,9 +1328,9 @@ test "for a day, any move that's retried gets its first reply and changes nothin
 test "a refusal is remembered for a day, and while it's the latest request under its key"
     with scenarios {
   with_ring((ann, path) => {
-    late = ann.with_header("idempotency-key", "late")
-    redone = ann.with_header("idempotency-key", "redone")
-    refused = ann.with_header("idempotency-key", "refused")
+    late = under_key(ann, "late")
+    redone = under_key(ann, "redone")
+    refused = under_key(ann, "refused")
     for keyed in [late, redone, refused] { expect is_nothing_to_undo(undo(keyed, path)) }
     expect grid_of(fill_in(redone, path, "1-across", "CAT")) == "CAT .#. ..."
     expect refusal(undo(redone, path)) == "409 key_reused"
@@ -1348,18 +1348,18 @@ test "a member's refusals are remembered until she has used 5,000 keys" with sce
   set_time_limit(5m)
   with_ring((ann, path) => {
     for key in 1..=5_001 {
-      expect is_nothing_to_undo(undo(ann.with_header("idempotency-key", "{key}"), path))
+      expect is_nothing_to_undo(undo(under_key(ann, "{key}"), path))
     }
 
     _ = fill_in(ann, path, "1-across", "CAT")
-    expect is_nothing_to_undo(undo(ann.with_header("idempotency-key", "5000"), path))
-    expect grid_of(undo(ann.with_header("idempotency-key", "5001"), path)) == "... .#. ..."
+    expect is_nothing_to_undo(undo(under_key(ann, "5000"), path))
+    expect grid_of(undo(under_key(ann, "5001"), path)) == "... .#. ..."
   })
 }
 
 test "a refusal is still sent when the disk can't save it, but it isn't remembered" with scenarios {
   with_ring((ann, path) => {
-    keyed = ann.with_header("idempotency-key", "k")
+    keyed = under_key(ann, "k")
     scenarios.set_disk_fault(:full)
     expect is_nothing_to_undo(undo(keyed, path))
     scenarios.set_disk_fault(:ok)
@@ -1371,7 +1371,7 @@ test "a refusal is still sent when the disk can't save it, but it isn't remember
 
 test "whatever else fails, an undo that she saw refused isn't made by a retry" with scenarios {
   with_ring((ann, path) => {
-    keyed = ann.with_header("idempotency-key", "k")
+    keyed = under_key(ann, "k")
     first = simulate(except: [:error], () => undo(keyed, path))
     _ = fill_in(ann, path, "1-across", "CAT")
     if first.end is :status(409) { expect is_nothing_to_undo(undo(keyed, path)) }
@@ -1380,7 +1380,7 @@ test "whatever else fails, an undo that she saw refused isn't made by a retry" w
 
 test "an undo and its retry that race a write are both made or both refused" with scenarios {
   with_ring((ann, path) => {
-    keyed = ann.with_header("idempotency-key", "k")
+    keyed = under_key(ann, "k")
     replies = simulate(only: [], () => tasks.map_index(3, i => {
       if i == 1 { fill_in(ann, path, "1-across", "CAT") } else { undo(keyed, path) }
     }))
@@ -1395,8 +1395,8 @@ test "a refusal to leave isn't remembered, so she can log in and retry" with sce
   with_server(() => {
     ann = sign_up("ann")
     wait(11m)
-    expect ann.with_header("idempotency-key", "k").delete("/me").status() == 403
-    expect log_in("ann").with_header("idempotency-key", "k").delete("/me").status() == 204
+    expect under_key(ann, "k").delete("/me").status() == 403
+    expect under_key(log_in("ann"), "k").delete("/me").status() == 204
   })
 }
 
@@ -1407,7 +1407,7 @@ fn expect_verdict(answer: Row, text: Str, is_fair: Bool) {
     for is_clue in [true, false] {
       var sent = samples.clued([answer])
       if is_clue { sent.clues[0].clue = text } else { sent.clues[0].hints = ["Gentle", text] }
-      reply = sam.post("/puzzles", json.encode(sent))
+      reply = submit(sam, sent)
       if is_fair {
         expect reply.status() == 201
       } else {
@@ -1460,7 +1460,7 @@ test "an apostrophe or a sign doesn't hide an answer" with scenarios {
 test "a nudge that races her leaving gets its hint or 401" with scenarios {
   with_ring((ann, path) => {
     replies = simulate(only: [:slow], () => tasks.map_index(2, i => {
-      if i == 0 { ann.post("{path}/nudge", "") } else { ann.delete("/me") }
+      if i == 0 { nudge(ann, path) } else { ann.delete("/me") }
     }))
 
     if replies[0].status() != 401 {
@@ -1471,8 +1471,7 @@ test "a nudge that races her leaving gets its hint or 401" with scenarios {
 
 test "a retried join finds its name taken, and a token lasts 30 days" with scenarios {
   with_server(() => {
-    (keyed, form) =
-      (anonymous().with_header("idempotency-key", "k"), "name=ann&password=a+long+one")
+    (keyed, form) = (under_key(anonymous(), "k"), "name=ann&password=a+long+one")
     ann = anonymous().with_login(keyed.post("/join", form, :form))
     expect refusal(keyed.post("/join", form, :form)) == "409 taken"
     wait(day * 30 - 1h)

@@ -4,7 +4,7 @@ import json { Json }
 import random { Rng }
 import server/scenarios { TestClient }
 import ./paper { Paper, Word, clue_types }
-import ./scenes { fill_in, pass_on, show_square, sign_up, take_hint, take_pass_back }
+import ./scenes { fill_in, pass_on, publish_paper, show_square, sign_up, take_hint, take_pass_back }
 import ./sheet { Sheet }
 
 // Sam sets both puzzles.
@@ -80,10 +80,7 @@ pub type Model {
 // Signs up the members, and publishes a paper for each day.
 pub fn Model.new(papers: [Paper; 2]) -> Model {
   clients = Member.all.map(member => sign_up(member.name))
-  paths = papers.map(paper => {
-    "/puzzles/{clients[Int(Member.sam)].post("/puzzles", paper.submission()).text_at("id")}"
-  })
-
+  paths = papers.map(paper => publish_paper(clients[Int(Member.sam)], paper))
   Model { clients, paths, sheets: Member.all.map(_ => papers.map(paper => Sheet(paper))) }
 }
 
@@ -189,7 +186,7 @@ fn nudge(edit sheet: Sheet, other: Sheet, solver: TestClient, path: Str) {
   third = sheet.oldest_passes_first(open).sorted_by(word => sheet.hints(word))
   chosen = best(first, sheet, other) else best(second, sheet, other) else copy third.first()
   if chosen is some(word) { sheet.add_hint(word) }
-  expect solver.post("{path}/nudge", "").body == advice(sheet, chosen)
+  expect scenes.nudge(solver, path).body == advice(sheet, chosen)
 }
 
 fn pass(edit sheet: Sheet, word: Word, turn: Int, other: Sheet, solver: TestClient, path: Str) {
@@ -213,7 +210,7 @@ fn next_reply(sheet: Sheet, other: Sheet) -> Text {
 }
 
 fn ask_why(edit sheet: Sheet, solver: TestClient, path: Str) {
-  reply = solver.post("{path}/stuck", "")
+  reply = scenes.ask_why(solver, path)
   wrong = sheet.paper.words.filter(word => word.squares.any(square => sheet.is_wrong(square)))
   ranked = wrong.sorted_by(word => (-sheet.blocks(word), sheet.gaps(word), -sheet.mistakes(word)))
   [worst, ..] = ranked else {

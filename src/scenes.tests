@@ -1,6 +1,7 @@
 // Steps that the tests of the routes share.
 import json
 import server/scenarios { Reply, TestClient, anonymous, as_user }
+import ./paper { Paper }
 import ./submission { Submission }
 
 pub fn sign_up(name: Str) -> TestClient {
@@ -12,9 +13,22 @@ pub fn log_in(name: Str) -> TestClient {
     .with_login(anonymous().post("/login", "name={name}&password={name}+password", :form))
 }
 
+// Returns a client whose requests all have this Idempotency-Key.
+pub fn under_key(client: TestClient, key: Str) -> TestClient {
+  client.with_header("idempotency-key", key)
+}
+
+pub fn submit(setter: TestClient, sent: Submission) -> Reply {
+  setter.post("/puzzles", json.encode(sent))
+}
+
+pub fn path_of(published: Reply) -> Text { "/puzzles/{published.text_at("id")}" }
+
 // Returns the new puzzle's path.
-pub fn publish(setter: TestClient, sent: Submission) -> Text {
-  "/puzzles/{setter.post("/puzzles", json.encode(sent)).text_at("id")}"
+pub fn publish(setter: TestClient, sent: Submission) -> Text { path_of(submit(setter, sent)) }
+
+pub fn publish_paper(setter: TestClient, paper: Paper) -> Text {
+  path_of(setter.post("/puzzles", paper.submission()))
 }
 
 pub fn fill_in(solver: TestClient, path: Str, entry: Str, letters: Str) -> Reply {
@@ -52,6 +66,10 @@ pub fn take_hint(solver: TestClient, path: Str, entry: Str, level: Int) -> Reply
 pub fn show_square(solver: TestClient, path: Str, entry: Str, position: Int) -> Reply {
   solver.put("{path}/entries/{entry}/revealed/{position}", "")
 }
+
+pub fn nudge(solver: TestClient, path: Str) -> Reply { solver.post("{path}/nudge", "") }
+
+pub fn ask_why(solver: TestClient, path: Str) -> Reply { solver.post("{path}/stuck", "") }
 
 pub fn pass_on(solver: TestClient, path: Str, entry: Str) -> Reply {
   solver.put("{path}/entries/{entry}/passed", "")

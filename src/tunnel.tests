@@ -4,13 +4,13 @@ import random { Rng }
 import server/scenarios { Call, Reply, TestClient }
 import ./model { Step }
 import ./paper { Paper }
-import ./scenes { sign_up }
+import ./scenes { publish_paper, sign_up, under_key }
 
 pub type Tunnel { paper: Paper, solver: TestClient, path: Text, sent: List<(Call, Reply)> = [] }
 
 pub fn Tunnel.new(paper: Paper) -> Tunnel {
-  id = sign_up("sam").post("/puzzles", paper.submission()).text_at("id")
-  Tunnel { paper, solver: sign_up("ann"), path: "/puzzles/{id}" }
+  path = publish_paper(sign_up("sam"), paper)
+  Tunnel { paper, solver: sign_up("ann"), path }
 }
 
 // Makes the move under a new key, and then retries any one of those so far.
@@ -38,7 +38,7 @@ fn Tunnel.retry(self, at: Size) {
 
 fn Tunnel.call_for(self, step: Step) -> Call {
   word = @paper.words[step.word % @paper.words.size]
-  (entry, keyed) = ("entries/{word.label}", @solver.with_header("idempotency-key", "{@sent.size}"))
+  (entry, keyed) = ("entries/{word.label}", under_key(@solver, "{@sent.size}"))
   (method, route): (Str, Text) = match step.action {
     :write(_) => ("PUT", entry)
     :undo => ("POST", "undo")

@@ -2,7 +2,10 @@
 import server/scenarios { Reply, TestClient }
 import ./model { Step }
 import ./paper { Paper }
-import ./scenes { fill_in, pass_on, show_square, sign_up, take_hint, take_pass_back, undo }
+import ./scenes {
+  ask_why, fill_in, nudge, pass_on, publish_paper, show_square, sign_up, take_hint, take_pass_back,
+  undo,
+}
 
 // `other_path` is a further puzzle, which they share. Its advice draws on their records.
 pub type Twins {
@@ -17,12 +20,9 @@ pub fn Twins.new(paper: Paper, secret: [Int]) -> Twins {
   var twin = copy paper
   for square in secret { twin.answers[square] = 'Q' }
   sam = sign_up("sam")
-  solvers = [("ann", paper.submission()), ("bo", twin.submission())].map(((name, sent)) => {
-    (sign_up(name), "/puzzles/{sam.post("/puzzles", sent).text_at("id")}")
-  })
-
-  other_path = "/puzzles/{sam.post("/puzzles", paper.submission()).text_at("id")}"
-  Twins { paper, secret, solvers, other_path }
+  (ann, bo) = (sign_up("ann"), sign_up("bo"))
+  solvers = [(ann, publish_paper(sam, paper)), (bo, publish_paper(sam, twin))]
+  Twins { paper, secret, solvers, other_path: publish_paper(sam, paper) }
 }
 
 // Her right letters are the first puzzle's, so in a secret square they're wrong in the second.
@@ -46,14 +46,12 @@ pub fn Twins.play(self, step: Step) {
       @compare((solver, path) => show_square(solver, path, word.label, position))
     }
     :nudge => {
-      @compare((solver, path) => solver.post("{path}/nudge", ""))
-      @compare((solver, _) => solver.post("{@other_path}/nudge", ""))
+      @compare(nudge)
+      @compare((solver, _) => nudge(solver, @other_path))
     }
     :pass => @compare((solver, path) => pass_on(solver, path, word.label))
     :take_back => @compare((solver, path) => take_pass_back(solver, path, word.label))
-    :ask_why => if not @has_guessed_a_secret() {
-      @compare((solver, path) => solver.post("{path}/stuck", ""))
-    }
+    :ask_why => if not @has_guessed_a_secret() { @compare(ask_why) }
   }
 
   for route in ["", "/next", "/report"] { @compare((solver, path) => solver.get("{path}{route}")) }
