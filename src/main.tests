@@ -11,9 +11,8 @@ import ./model { Model, Step }
 import ./paper { Paper, Shape }
 import ./samples
 import ./scenes {
-  ask_why, fill_in, fill_in_all, grid_of, is_nothing_to_undo, log_in, nudge, pass_on, passed,
-  path_of, publish, ring_answers, show_square, sign_up, submit, suggested, take_hint,
-  take_pass_back, under_key, undo,
+  ask_why, fill_in, fill_in_all, grid_of, log_in, nudge, pass_on, passed, path_of, publish, refusal,
+  ring_answers, show_square, sign_up, submit, suggested, take_hint, take_pass_back, under_key, undo,
 }
 import ./submission { Submission }
 import ./tunnel { Tunnel }
@@ -675,7 +674,7 @@ test "a late retry doesn't put her old letters back in a large puzzle" with scen
     expect fill_in(keyed, path, "1-across", "A".repeat(25)).status() == 200
     latest = fill_in(ann, path, "1-across", "B".repeat(25))
     expect fill_in(keyed, path, "1-across", "A".repeat(25)).body == latest.body
-    expect fill_in(keyed, path, "1-across", "C".repeat(25)).text_at("error") == "key_reused"
+    expect refusal(fill_in(keyed, path, "1-across", "C".repeat(25))) == "409 key_reused"
     expect ann.get(path).body == latest.body
   })
 }
@@ -687,8 +686,7 @@ test "once there's a setter key, publishing needs it, and earlier puzzles don't"
     start(["SETTER_KEY={right_key}"])
     (sam, tuesday) = (log_in("sam"), json.encode(samples.tuesday()))
     for client in [sam, sam.with_header("Setter-Key", "sixteen-letters")] {
-      refused = client.post("/puzzles", tuesday)
-      expect refused.status() == 403 and refused.text_at("error") == "setter_key"
+      expect refusal(client.post("/puzzles", tuesday)) == "403 setter_key"
     }
 
     listed = ann.get("/puzzles")
@@ -746,7 +744,7 @@ test "only the exact setter key publishes, and it's never sent back, logged or s
     for values in wrong_keys() {
       for (client, sent) in [(sam, body[..]), (retrying, body[..]), (sam, "not a puzzle")] {
         refused = sending(client, values).post("/puzzles", sent)
-        expect refused.status() == 403 and refused.text_at("error") == "setter_key"
+        expect refusal(refused) == "403 setter_key"
         expect not refused.contains(right_key)
       }
     }
@@ -839,8 +837,7 @@ test "a finished entry can't be passed on, right or wrong" with scenarios {
   with_ring((ann, path) => {
     for letters in ["CAT", "BAT"] {
       _ = fill_in(ann, path, "1-across", letters)
-      refused = pass_on(ann, path, "1-across")
-      expect refused.status() == 409 and refused.text_at("error") == "finished"
+      expect refusal(pass_on(ann, path, "1-across")) == "409 finished"
       expect passed(ann, path) == []
     }
   })
@@ -975,8 +972,7 @@ test "a clue that she passed on can still be solved unaided" with scenarios {
   with_hard_ring((ann, path) => {
     _ = pass_on(ann, path, "1-across")
     _ = fill_in(ann, path, "1-across", "BAT")
-    refused = pass_on(ann, path, "1-across")
-    expect refused.status() == 409 and refused.text_at("error") == "finished"
+    expect refusal(pass_on(ann, path, "1-across")) == "409 finished"
     expect take_pass_back(ann, path, "1-across").status() == 200
     expect pass_on(ann, path, "9-down").status() == 404
 
@@ -1019,7 +1015,7 @@ test "data from before undo still loads, with nothing to undo until she writes" 
     expect ann.get(path).body == view_before_undo.utf8_lossy()
     expect passed(log_in("bo"), path) == ["2-down"]
 
-    expect is_nothing_to_undo(undo(ann, path))
+    expect refusal(undo(ann, path)) == "409 nothing_to_undo"
     expect grid_of(fill_in(ann, path, "1-down", "BOW")) == "BAT O#. W.."
     expect grid_of(undo(ann, path)) == "CAT .#. ..."
   })
@@ -1031,7 +1027,8 @@ test "an undo gives back the letters that a misplaced word overwrote, once" with
     undone = undo(ann, path)
     expect grid_of(undone) == "C.T O#U W.B"
     expect suggested(ann.get("{path}/next")) == "1-across"
-    expect is_nothing_to_undo(undo(ann, path)) and ann.get(path).body == undone.body
+    expect refusal(undo(ann, path)) == "409 nothing_to_undo"
+    expect ann.get(path).body == undone.body
   })
 }
 
@@ -1061,7 +1058,8 @@ test "an undo passes over a hint, a refused write and one that changed nothing" 
 test "an undo needs a token, a puzzle and a write, and isn't help" with scenarios {
   with_hard_ring((ann, path) => {
     sam = log_in("sam")
-    expect is_nothing_to_undo(undo(ann, path)) and sam.get("{path}/report").int_at("solvers") == 0
+    expect refusal(undo(ann, path)) == "409 nothing_to_undo"
+    expect sam.get("{path}/report").int_at("solvers") == 0
     expect undo(anonymous(), path).status() == 401
     expect undo(ann, "/puzzles/unknown").status() == 404
 
@@ -1086,7 +1084,7 @@ test "her last write is kept between rides, for each solver and each puzzle" wit
     power_loss()
     start([])
     wait(day + 1h)
-    expect is_nothing_to_undo(undo(sign_up("bo"), first))
+    expect refusal(undo(sign_up("bo"), first)) == "409 nothing_to_undo"
     expect grid_of(undo(ann, first)) == "... .#. ..."
     expect grid_of(ann.get(second)) == "... .#. WEB"
     expect grid_of(undo(ann, second)) == "... .#. ..."
@@ -1154,7 +1152,7 @@ test "an undo is used up even if all its squares have been revealed" with scenar
     _ = fill_in(ann, path, "1-across", ".U.")
     shown = show_square(ann, path, "1-across", 2)
     expect undo(ann, path).body == shown.body
-    expect is_nothing_to_undo(undo(ann, path))
+    expect refusal(undo(ann, path)) == "409 nothing_to_undo"
   })
 }
 
@@ -1215,7 +1213,8 @@ test "whatever fails, an undo that's retried under its key is made once" with sc
     keyed = under_key(ann, "k")
     _ = simulate(() => undo(keyed, path))
     expect grid_of(undo(keyed, path)) == "CAT .#. ..."
-    expect is_nothing_to_undo(undo(ann, path)) and grid_of(ann.get(path)) == "CAT .#. ..."
+    expect refusal(undo(ann, path)) == "409 nothing_to_undo"
+    expect grid_of(ann.get(path)) == "CAT .#. ..."
   })
 }
 
@@ -1257,20 +1256,18 @@ test "data with whole replies still loads, and a retry gets its reply" with scen
 test "a refused undo that's retried doesn't erase a later write" with scenarios {
   with_hard_ring((ann, path) => {
     keyed = under_key(ann, "a")
-    expect is_nothing_to_undo(undo(keyed, path))
+    expect refusal(undo(keyed, path)) == "409 nothing_to_undo"
     expect log_in("sam").get("{path}/report").int_at("solvers") == 0
 
     _ = fill_in(ann, path, "1-across", "CAT")
-    expect is_nothing_to_undo(undo(keyed, path))
+    expect refusal(undo(keyed, path)) == "409 nothing_to_undo"
     power_loss()
     start([])
-    expect is_nothing_to_undo(undo(keyed, path))
+    expect refusal(undo(keyed, path)) == "409 nothing_to_undo"
     expect grid_of(ann.get(path)) == "CAT .#. ..."
     expect grid_of(undo(under_key(ann, "new"), path)) == "... .#. ..."
   })
 }
-
-fn refusal(reply: Reply) -> Text { "{reply.status()} {reply.text_at("error")}" }
 
 test "a refused hint or pass that's retried is refused again" with scenarios {
   with_hard_ring((ann, path) => {
@@ -1331,7 +1328,10 @@ test "a refusal is remembered for a day, and while it's the latest request under
     late = under_key(ann, "late")
     redone = under_key(ann, "redone")
     refused = under_key(ann, "refused")
-    for keyed in [late, redone, refused] { expect is_nothing_to_undo(undo(keyed, path)) }
+    for keyed in [late, redone, refused] {
+      expect refusal(undo(keyed, path)) == "409 nothing_to_undo"
+    }
+
     expect grid_of(fill_in(redone, path, "1-across", "CAT")) == "CAT .#. ..."
     expect refusal(undo(redone, path)) == "409 key_reused"
 
@@ -1348,11 +1348,11 @@ test "a member's refusals are remembered until she has used 5,000 keys" with sce
   set_time_limit(5m)
   with_ring((ann, path) => {
     for key in 1..=5_001 {
-      expect is_nothing_to_undo(undo(under_key(ann, "{key}"), path))
+      expect refusal(undo(under_key(ann, "{key}"), path)) == "409 nothing_to_undo"
     }
 
     _ = fill_in(ann, path, "1-across", "CAT")
-    expect is_nothing_to_undo(undo(under_key(ann, "5000"), path))
+    expect refusal(undo(under_key(ann, "5000"), path)) == "409 nothing_to_undo"
     expect grid_of(undo(under_key(ann, "5001"), path)) == "... .#. ..."
   })
 }
@@ -1361,7 +1361,7 @@ test "a refusal is still sent when the disk can't save it, but it isn't remember
   with_ring((ann, path) => {
     keyed = under_key(ann, "k")
     scenarios.set_disk_fault(:full)
-    expect is_nothing_to_undo(undo(keyed, path))
+    expect refusal(undo(keyed, path)) == "409 nothing_to_undo"
     scenarios.set_disk_fault(:ok)
     wait(1m)
     _ = fill_in(ann, path, "1-across", "CAT")
@@ -1374,7 +1374,7 @@ test "whatever else fails, an undo that she saw refused isn't made by a retry" w
     keyed = under_key(ann, "k")
     first = simulate(except: [:error], () => undo(keyed, path))
     _ = fill_in(ann, path, "1-across", "CAT")
-    if first.end is :status(409) { expect is_nothing_to_undo(undo(keyed, path)) }
+    if first.end is :status(409) { expect refusal(undo(keyed, path)) == "409 nothing_to_undo" }
   })
 }
 
@@ -1386,8 +1386,9 @@ test "an undo and its retry that race a write are both made or both refused" wit
     }))
 
     expect replies[0].body == replies[2].body
-    expect grid_of(ann.get(path))
-      == if is_nothing_to_undo(replies[0]) { "CAT .#. ..." } else { "... .#. ..." }
+    was_made = replies[0].status() == 200
+    expect was_made or refusal(replies[0]) == "409 nothing_to_undo"
+    expect grid_of(ann.get(path)) == if was_made { "... .#. ..." } else { "CAT .#. ..." }
   })
 }
 

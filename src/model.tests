@@ -4,7 +4,9 @@ import json { Json }
 import random { Rng }
 import server/scenarios { TestClient }
 import ./paper { Paper, Word, clue_types }
-import ./scenes { fill_in, pass_on, publish_paper, show_square, sign_up, take_hint, take_pass_back }
+import ./scenes {
+  fill_in, pass_on, publish_paper, refusal, show_square, sign_up, take_hint, take_pass_back,
+}
 import ./sheet { Sheet }
 
 // Sam sets both puzzles.
@@ -148,7 +150,7 @@ fn write(edit sheet: Sheet, word: Word, strokes: [Stroke; 6], solver: TestClient
 fn undo(edit sheet: Sheet, solver: TestClient, path: Str) {
   reply = scenes.undo(solver, path)
   var restored = sheet.before_write.take() else {
-    expect scenes.is_nothing_to_undo(reply)
+    expect refusal(reply) == "409 nothing_to_undo"
     return
   }
 
@@ -192,7 +194,7 @@ fn nudge(edit sheet: Sheet, other: Sheet, solver: TestClient, path: Str) {
 fn pass(edit sheet: Sheet, word: Word, turn: Int, other: Sheet, solver: TestClient, path: Str) {
   reply = pass_on(solver, path, word.label)
   if sheet.is_full(word) {
-    expect reply.status() == 409 and reply.text_at("error") == "finished"
+    expect refusal(reply) == "409 finished"
   } else {
     sheet.passed_at[word.label] = turn
     sheet.ever_passed.push(word.label)

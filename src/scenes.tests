@@ -42,9 +42,8 @@ pub fn fill_in_all(solver: TestClient, path: Str, written: [(Text, Text)]) {
 
 pub fn undo(solver: TestClient, path: Str) -> Reply { solver.post("{path}/undo", "") }
 
-pub fn is_nothing_to_undo(reply: Reply) -> Bool {
-  reply.status() == 409 and reply.text_at("error") == "nothing_to_undo"
-}
+// Returns an error's status and code, as in "409 finished".
+pub fn refusal(reply: Reply) -> Text { "{reply.status()} {reply.text_at("error")}" }
 
 // Returns the rows of a view, as in "CAT O#U WEB".
 pub fn grid_of(reply: Reply) -> Text {
