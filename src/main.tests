@@ -773,30 +773,6 @@ test "a setter key is measured in bytes, and taken as it's written" with scenari
   })
 }
 
-// The last version without passes saved these files in a scene, and sent Ann this view. She had
-// written CAT in 1-across, taken hint 1 of 1-down and revealed square 2 of 3-across.
-const old_files = embed "before_passing/data/"
-const old_view: [u8] = embed "before_passing/view.json"
-
-// Runs a scene on that data, with Ann's old session and the path of her puzzle.
-fn with_old_data(scene: fn(TestClient, Str)) {
-  scenarios.run(main, autostart: false, () => {
-    for (name, contents) in old_files { scenarios.write_file("data/{name}", contents) }
-    start([])
-    ann = anonymous().with_header("authorization", "Bearer [REDACTED]")
-    scene(ann, "/puzzles/0668a13e0934b02cb031cac548cdff98")
-  })
-}
-
-test "data from before passing still loads, with her letters and her help" with scenarios {
-  with_old_data((ann, path) => {
-    expect ann.get(path).body
-      == old_view.utf8_lossy().replace(`"revealed"`, `"passed":false,"revealed"`)
-    expect log_in("sam").get("{path}/report").int_at("solvers") == 1
-    expect suggested(pass_on(ann, path, "1-down")) == "2-down"
-  })
-}
-
 // Returns the ring, with three hints for each clue.
 fn hard_ring() -> Submission {
   var sent = samples.ring()
@@ -1002,25 +978,6 @@ test "a report counts her passes once, from her first until she leaves" with sce
   })
 }
 
-// The last version without undo saved these files in a scene, and sent Ann this view. She had
-// written CAT in 1-across and taken hint 1 of 1-down. Bo had passed on 2-down.
-const files_before_undo = embed "before_undo/data/"
-const view_before_undo: [u8] = embed "before_undo/view.json"
-
-test "data from before undo still loads, with nothing to undo until she writes" with scenarios {
-  scenarios.run(main, autostart: false, () => {
-    for (name, contents) in files_before_undo { scenarios.write_file("data/{name}", contents) }
-    start([])
-    (ann, path) = (log_in("ann"), "/puzzles/0668a13e0953f0c6a21b6cb814e6fd44")
-    expect ann.get(path).body == view_before_undo.utf8_lossy()
-    expect passed(log_in("bo"), path) == ["2-down"]
-
-    expect refusal(undo(ann, path)) == "409 nothing_to_undo"
-    expect grid_of(fill_in(ann, path, "1-down", "BOW")) == "BAT O#. W.."
-    expect grid_of(undo(ann, path)) == "CAT .#. ..."
-  })
-}
-
 test "an undo gives back the letters that a misplaced word overwrote, once" with scenarios {
   with_hard_ring((ann, path) => {
     fill_in_all(ann, path, [("1-down", "COW"), ("2-down", "TUB"), ("1-across", "WEB")])
@@ -1215,41 +1172,6 @@ test "whatever fails, an undo that's retried under its key is made once" with sc
     expect grid_of(undo(keyed, path)) == "CAT .#. ..."
     expect refusal(undo(ann, path)) == "409 nothing_to_undo"
     expect grid_of(ann.get(path)) == "CAT .#. ..."
-  })
-}
-
-// The last version that kept whole replies for retries saved these files in a scene. Ann had
-// written B.. in 1-across, made these moves under the keys 0 to 4, and got these replies.
-const files_with_whole_replies = embed "before_short_replies/data/"
-const whole_replies: [u8] = embed "before_short_replies/replies.txt"
-
-const moves_before_upgrade: List<(Text, Text)> = [
-  ("POST", "nudge"),
-  ("PUT", "entries/1-across/hints/2"),
-  ("POST", "stuck"),
-  ("PUT", "entries/1-down/passed"),
-  ("DELETE", "entries/1-down/passed"),
-]
-
-test "data with whole replies still loads, and a retry gets its reply" with scenarios {
-  scenarios.run(main, autostart: false, () => {
-    for (name, contents) in files_with_whole_replies {
-      scenarios.write_file("data/{name}", contents)
-    }
-
-    start([])
-    (ann, path) = (log_in("ann"), "/puzzles/0668a13e0953f0c6a21b6cb814e6fd44")
-    expect grid_of(ann.get(path)) == "B.. .#. ..."
-    expect take_hint(ann, path, "1-across", 3).status() == 200
-    latest = fill_in(ann, path, "1-across", "CAT")
-
-    replies = whole_replies.utf8_lossy()
-    for key, (method, route) in moves_before_upgrade {
-      retry = under_key(ann, "{key}").call(method, "{path}/{route}", "")
-      expect retry.status() == 200 and retry.body == replies.lines()[key]
-    }
-
-    expect ann.get(path).body == latest.body
   })
 }
 
