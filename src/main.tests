@@ -11,23 +11,12 @@ import ./model { Model, Step }
 import ./paper { Paper, Shape }
 import ./samples
 import ./scenes {
-  ask_why, fill_in, fill_in_all, grid_of, log_in, nudge, pass_on, passed, path_of, publish, refusal,
-  ring_answers, show_square, sign_up, submit, suggested, take_hint, take_pass_back, under_key, undo,
+  ask_why, blamed_after, fill_in, fill_in_all, grid_of, log_in, nudge, pass_on, passed, path_of,
+  publish, refusal, ring_answers, show_square, sign_up, submit, suggested, take_hint,
+  take_pass_back, under_key, undo, with_hard_ring, with_monday, with_puzzle, with_ring, with_server,
 }
-import ./submission { Submission }
 import ./tunnel { Tunnel }
 import ./twins { Twins }
-
-fn with_server(scenario: fn()) { scenarios.run(main, scenario) }
-
-// Runs a scene with Ann, and the path of the ring puzzle, which Sam has published.
-fn with_ring(scene: fn(TestClient, Str)) {
-  with_server(() => scene(sign_up("ann"), publish(sign_up("sam"), samples.ring())))
-}
-
-fn with_monday(scene: fn(TestClient, Str)) {
-  with_server(() => scene(sign_up("ann"), publish(sign_up("sam"), samples.monday())))
-}
 
 test "an old session needs the password to delete the account" with scenarios {
   with_server(() => {
@@ -207,13 +196,6 @@ test "she's told which entry is wrong, but not what it should be" with scenarios
   })
 }
 
-// Asks why she's stuck, once she has written these entries in order.
-fn blamed_after(solver: TestClient, path: Str, written: [(Text, Text)]) -> Text {
-  fill_in_all(solver, path, written)
-  told = ask_why(solver, path)
-  "{told.text_at("wrong_entry.entry")} blocks {told.int_at("blocks")}"
-}
-
 test "the blame goes to the wrong word, and not to the right one that it overwrote" with scenarios {
   with_monday((ann, monday) => {
     expect blamed_after(ann, monday, [("1-across", "CAT"), ("1-down", "PIG")]) == "1-down blocks 1"
@@ -230,8 +212,7 @@ test "if only their shared letter is wrong, the blame goes to the first entry" w
 }
 
 test "the blame goes by what's blocked before it goes by wrong letters" with scenarios {
-  with_server(() => {
-    (ann, path) = (sign_up("ann"), publish(sign_up("sam"), samples.clued(["CAT", "O#O", "W#P"])))
+  with_puzzle(samples.clued(["CAT", "O#O", "W#P"]), (ann, path) => {
     expect blamed_after(ann, path, [("1-across", "BAT"), ("2-down", "TIN")]) == "1-across blocks 1"
   })
 }
@@ -593,25 +574,12 @@ test "no ride tells her anything about the squares that she hasn't asked about" 
   })
 }
 
-// Returns a puzzle of 50 entries whose texts are as long as JSON can make them.
-fn wordy_puzzle() -> Submission {
-  var sent = samples.clued(List.filled(25, "X".repeat(25)))
-  text = "\u{1}".repeat(400)
-  for edit clue in sent.clues {
-    clue.clue = text
-    clue.hints = List.filled(5, text)
-  }
-
-  sent
-}
-
 fn stored_bytes() -> Int {
   scenarios.stored_rows().sum(row => row.key.size + row.value.size)
 }
 
 test "asking for a square under a new key doesn't store a copy of the puzzle" with scenarios {
-  with_server(() => {
-    (ann, path) = (sign_up("ann"), publish(sign_up("sam"), wordy_puzzle()))
+  with_puzzle(samples.wordy_puzzle(), (ann, path) => {
     _ = show_square(ann, path, "1-across", 1)
     before = stored_bytes()
     expect show_square(under_key(ann, "k"), path, "1-across", 1).status() == 200
@@ -625,8 +593,7 @@ test "asking for a square under a new key doesn't store a copy of the puzzle" wi
 // be shown afresh then, but any other reply has to be made from less than that.
 test "on every route, a key stores under 2 KB, and a retry gets the same reply" with scenarios {
   set_time_limit(120s)
-  with_server(() => {
-    (ann, path) = (sign_up("ann"), publish(sign_up("sam"), wordy_puzzle()))
+  with_puzzle(samples.wordy_puzzle(), (ann, path) => {
     body = json.object().put("letters", "Z".repeat(24) + ".").finish()
     for level in 1..=4 { _ = take_hint(ann, path, "1-across", level) }
 
@@ -668,8 +635,7 @@ test "a member has 10,000 keys a day, and can still write without one" with scen
 }
 
 test "a late retry doesn't put her old letters back in a large puzzle" with scenarios {
-  with_server(() => {
-    (ann, path) = (sign_up("ann"), publish(sign_up("sam"), wordy_puzzle()))
+  with_puzzle(samples.wordy_puzzle(), (ann, path) => {
     keyed = under_key(ann, "k")
     expect fill_in(keyed, path, "1-across", "A".repeat(25)).status() == 200
     latest = fill_in(ann, path, "1-across", "B".repeat(25))
@@ -771,17 +737,6 @@ test "a setter key is measured in bytes, and taken as it's written" with scenari
   with_keyed_server(key, () => {
     expect submit(sending(sign_up("sam"), [key]), samples.monday()).status() == 201
   })
-}
-
-// Returns the ring, with three hints for each clue.
-fn hard_ring() -> Submission {
-  var sent = samples.ring()
-  for edit clue in sent.clues { clue.hints = clue.hints + ["Strongest {clue.entry}"] }
-  sent
-}
-
-fn with_hard_ring(scene: fn(TestClient, Str)) {
-  with_server(() => scene(sign_up("ann"), publish(sign_up("sam"), hard_ring())))
 }
 
 test "a pass sends her to another clue, is kept between rides, and is hers alone" with scenarios {
@@ -1035,7 +990,7 @@ test "an undo needs a token, a puzzle and a write, and isn't help" with scenario
 test "her last write is kept between rides, for each solver and each puzzle" with scenarios {
   with_server(() => {
     (ann, sam) = (sign_up("ann"), sign_up("sam"))
-    (first, second) = (publish(sam, hard_ring()), publish(sam, hard_ring()))
+    (first, second) = (publish(sam, samples.hard_ring()), publish(sam, samples.hard_ring()))
     _ = fill_in(ann, first, "1-across", "CAT")
     _ = fill_in(ann, second, "3-across", "WEB")
     power_loss()
@@ -1063,8 +1018,7 @@ test "a late retry of an undo doesn't take back a later write" with scenarios {
 
 test "in a large puzzle, a late retry neither undoes a later write nor redoes an undone one"
     with scenarios {
-  with_server(() => {
-    (ann, path) = (sign_up("ann"), publish(sign_up("sam"), wordy_puzzle()))
+  with_puzzle(samples.wordy_puzzle(), (ann, path) => {
     writing = under_key(ann, "write")
     undoing = under_key(ann, "undo")
     _ = fill_in(writing, path, "1-across", "A".repeat(25))
@@ -1210,7 +1164,7 @@ test "a refused hint or pass that's retried is refused again" with scenarios {
 
 test "a refusal leaves its key free for a setter key, or for another request" with scenarios {
   with_keyed_server(right_key, () => {
-    (sam, body) = (under_key(sign_up("sam"), "e"), json.encode(hard_ring()))
+    (sam, body) = (under_key(sign_up("sam"), "e"), json.encode(samples.hard_ring()))
     expect refusal(sam.post("/puzzles", body)) == "403 setter_key"
     published = sending(sam, [right_key]).post("/puzzles", body)
     expect published.status() == 201

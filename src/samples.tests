@@ -24,6 +24,25 @@ pub fn ring() -> Submission { clued(["CAT", "O#U", "WEB"]) }
 
 pub fn ring_puzzle() -> Frozen<Puzzle> { Frozen.of(ring().to_puzzle("sam")) }
 
+// Returns the ring, with three hints for each clue.
+pub fn hard_ring() -> Submission {
+  var sent = ring()
+  for edit clue in sent.clues { clue.hints = clue.hints + ["Strongest {clue.entry}"] }
+  sent
+}
+
+// Returns a puzzle of 50 entries whose texts are as long as JSON can make them.
+pub fn wordy_puzzle() -> Submission {
+  var sent = clued(List.filled(25, "X".repeat(25)))
+  text = "\u{1}".repeat(400)
+  for edit clue in sent.clues {
+    clue.clue = text
+    clue.hints = List.filled(5, text)
+  }
+
+  sent
+}
+
 // In each of these, 1-across is an anagram and 1-down is a definition.
 pub fn monday() -> Submission { with_anagram(["CAT", "O##", "W##"]) }
 

@@ -1,8 +1,24 @@
-// Steps that the tests of the routes share.
+// Steps that the tests of the routes share. Those tests are in scenes/, a file for each subject,
+// and run the real server on a simulated network, disk and clock.
 import json
 import server/scenarios { Reply, TestClient, anonymous, as_user }
+import ./main
 import ./paper { Paper }
+import ./samples
 import ./submission { Submission }
+
+pub fn with_server(scene: fn()) { scenarios.run(main.main, scene) }
+
+// Runs a scene with Ann, and the path of this puzzle, which Sam has published.
+pub fn with_puzzle(sent: Submission, scene: fn(TestClient, Str)) {
+  with_server(() => scene(sign_up("ann"), publish(sign_up("sam"), sent)))
+}
+
+pub fn with_ring(scene: fn(TestClient, Str)) { with_puzzle(samples.ring(), scene) }
+
+pub fn with_hard_ring(scene: fn(TestClient, Str)) { with_puzzle(samples.hard_ring(), scene) }
+
+pub fn with_monday(scene: fn(TestClient, Str)) { with_puzzle(samples.monday(), scene) }
 
 pub fn sign_up(name: Str) -> TestClient {
   as_user(name).with_login(anonymous().post("/join", "name={name}&password={name}+password", :form))
@@ -69,6 +85,13 @@ pub fn show_square(solver: TestClient, path: Str, entry: Str, position: Int) -> 
 pub fn nudge(solver: TestClient, path: Str) -> Reply { solver.post("{path}/nudge", "") }
 
 pub fn ask_why(solver: TestClient, path: Str) -> Reply { solver.post("{path}/stuck", "") }
+
+// Asks why she's stuck, once she has written these entries in order.
+pub fn blamed_after(solver: TestClient, path: Str, written: [(Text, Text)]) -> Text {
+  fill_in_all(solver, path, written)
+  told = ask_why(solver, path)
+  "{told.text_at("wrong_entry.entry")} blocks {told.int_at("blocks")}"
+}
 
 pub fn pass_on(solver: TestClient, path: Str, entry: Str) -> Reply {
   solver.put("{path}/entries/{entry}/passed", "")
