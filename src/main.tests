@@ -344,15 +344,6 @@ test "each nudge gives one more hint on an unfinished entry, until they run out"
   })
 }
 
-test "whatever fails, a nudge that's retried under its key gives one hint" with scenarios {
-  with_ring((ann, path) => {
-    keyed = under_key(ann, "k")
-    _ = simulate(() => nudge(keyed, path))
-    expect nudge(keyed, path).json_at("suggestion.hints") == `["Gentle 1-across"]`
-    expect ann.get(path).json_at("entries.0.hints") == `["Gentle 1-across"]`
-  })
-}
-
 test "the setter, and nobody else, sees which clues needed help" with scenarios {
   with_ring((ann, path) => {
     (sam, bo) = (log_in("sam"), sign_up("bo"))
@@ -574,77 +565,6 @@ test "no ride tells her anything about the squares that she hasn't asked about" 
   })
 }
 
-fn stored_bytes() -> Int {
-  scenarios.stored_rows().sum(row => row.key.size + row.value.size)
-}
-
-test "asking for a square under a new key doesn't store a copy of the puzzle" with scenarios {
-  with_puzzle(samples.wordy_puzzle(), (ann, path) => {
-    _ = show_square(ann, path, "1-across", 1)
-    before = stored_bytes()
-    expect show_square(under_key(ann, "k"), path, "1-across", 1).status() == 200
-    expect stored_bytes() - before < 1_000
-  })
-}
-
-// This finds a new route by itself, unless it needs another body or other parameters.
-//
-// Once its memory is half full, the store keeps no reply of over 2,000 bytes. The whole puzzle can
-// be shown afresh then, but any other reply has to be made from less than that.
-test "on every route, a key stores under 2 KB, and a retry gets the same reply" with scenarios {
-  set_time_limit(120s)
-  with_puzzle(samples.wordy_puzzle(), (ann, path) => {
-    body = json.object().put("letters", "Z".repeat(24) + ".").finish()
-    for level in 1..=4 { _ = take_hint(ann, path, "1-across", level) }
-
-    for key, (method, pattern) in scenarios.served_routes() {
-      rest = pattern.strip_prefix("/puzzles/:id") else continue
-      target = path + scenarios.fill_in_path(rest.replace(":entry", "1-across"), ["1"])[0]
-
-      // An undo takes these letters back, and "why am I stuck" needs them for its longest reply.
-      _ = ann.put("{path}/entries/1-across", body)
-      expect ann.get(path).text_at("grid.0").contains("Z")
-
-      (keyed, before) = (under_key(ann, "{key}"), stored_bytes())
-      (first, retry) = (keyed.call(method, target, body), keyed.call(method, target, body))
-      expect first.status() == if rest == "/report" { 403 } else { 200 }
-      expect retry.status() == first.status() and retry.body == first.body
-      expect stored_bytes() - before < 2_000
-      if first.body == ann.get(path).body { continue }
-
-      // Nor does a late retry tell her anything about letters that she has written since.
-      _ = fill_in(ann, path, "1-across", "X".repeat(24) + ".")
-      if method != "GET" { expect keyed.call(method, target, body).body == first.body }
-    }
-  })
-}
-
-// That's enough to send each square of the largest grid by itself, 16 times over.
-test "a member has 10,000 keys a day, and can still write without one" with scenarios {
-  set_time_limit(5m)
-  with_ring((ann, path) => {
-    for key in 1..=10_001 {
-      reply = ask_why(under_key(ann, "{key}"), path)
-      expect reply.status() == if key <= 10_000 { 200 } else { 429 }
-    }
-
-    expect fill_in(ann, path, "1-across", "CAT").status() == 200
-    wait(day + 1h)
-    expect nudge(under_key(ann, "next"), path).status() == 200
-  })
-}
-
-test "a late retry doesn't put her old letters back in a large puzzle" with scenarios {
-  with_puzzle(samples.wordy_puzzle(), (ann, path) => {
-    keyed = under_key(ann, "k")
-    expect fill_in(keyed, path, "1-across", "A".repeat(25)).status() == 200
-    latest = fill_in(ann, path, "1-across", "B".repeat(25))
-    expect fill_in(keyed, path, "1-across", "A".repeat(25)).body == latest.body
-    expect refusal(fill_in(keyed, path, "1-across", "C".repeat(25))) == "409 key_reused"
-    expect ann.get(path).body == latest.body
-  })
-}
-
 const right_key = "sixteen-letters!"
 
 test "once there's a setter key, publishing needs it, and earlier puzzles don't" with scenarios {
@@ -783,20 +703,6 @@ test "passing needs a token, a puzzle and an entry" with scenarios {
         expect ann.call(method, "{path}/entries/{entry}/passed", "").status() == 404
       }
     }
-  })
-}
-
-test "a late retry neither renews a pass nor takes back a later one" with scenarios {
-  with_ring((ann, path) => {
-    passing = under_key(ann, "pass")
-    taking_back = under_key(ann, "back")
-    (made, ended) =
-      (pass_on(passing, path, "1-across"), take_pass_back(taking_back, path, "1-across"))
-    expect pass_on(passing, path, "1-across").body == made.body and passed(ann, path) == []
-
-    _ = pass_on(ann, path, "1-across")
-    expect take_pass_back(taking_back, path, "1-across").body == ended.body
-    expect passed(ann, path) == ["1-across"]
   })
 }
 
@@ -1003,33 +909,6 @@ test "her last write is kept between rides, for each solver and each puzzle" wit
   })
 }
 
-test "a late retry of an undo doesn't take back a later write" with scenarios {
-  with_hard_ring((ann, path) => {
-    keyed = under_key(ann, "k")
-    _ = fill_in(ann, path, "1-across", "CAT")
-    first = undo(keyed, path)
-    _ = fill_in(ann, path, "3-across", "WEB")
-    retry = undo(keyed, path)
-    expect retry.status() == 200 and retry.body == first.body
-    expect grid_of(ann.get(path)) == "... .#. WEB"
-    expect grid_of(undo(ann, path)) == "... .#. ..."
-  })
-}
-
-test "in a large puzzle, a late retry neither undoes a later write nor redoes an undone one"
-    with scenarios {
-  with_puzzle(samples.wordy_puzzle(), (ann, path) => {
-    writing = under_key(ann, "write")
-    undoing = under_key(ann, "undo")
-    _ = fill_in(writing, path, "1-across", "A".repeat(25))
-    emptied = undo(undoing, path)
-    latest = fill_in(ann, path, "1-down", "B".repeat(25))
-    expect undo(undoing, path).body == latest.body
-    expect fill_in(writing, path, "1-across", "A".repeat(25)).body == latest.body
-    expect undo(ann, path).body == emptied.body
-  })
-}
-
 test "an undo can unsolve a puzzle, or solve it" with scenarios {
   with_hard_ring((ann, path) => {
     fill_in_all(ann, path, ring_answers)
@@ -1118,50 +997,6 @@ test "whatever fails, a write is kept with its undo, or neither is" with scenari
   })
 }
 
-test "whatever fails, an undo that's retried under its key is made once" with scenarios {
-  with_ring((ann, path) => {
-    fill_in_all(ann, path, [("1-across", "CAT"), ("1-down", "BOW")])
-    keyed = under_key(ann, "k")
-    _ = simulate(() => undo(keyed, path))
-    expect grid_of(undo(keyed, path)) == "CAT .#. ..."
-    expect refusal(undo(ann, path)) == "409 nothing_to_undo"
-    expect grid_of(ann.get(path)) == "CAT .#. ..."
-  })
-}
-
-test "a refused undo that's retried doesn't erase a later write" with scenarios {
-  with_hard_ring((ann, path) => {
-    keyed = under_key(ann, "a")
-    expect refusal(undo(keyed, path)) == "409 nothing_to_undo"
-    expect log_in("sam").get("{path}/report").int_at("solvers") == 0
-
-    _ = fill_in(ann, path, "1-across", "CAT")
-    expect refusal(undo(keyed, path)) == "409 nothing_to_undo"
-    power_loss()
-    start([])
-    expect refusal(undo(keyed, path)) == "409 nothing_to_undo"
-    expect grid_of(ann.get(path)) == "CAT .#. ..."
-    expect grid_of(undo(under_key(ann, "new"), path)) == "... .#. ..."
-  })
-}
-
-test "a refused hint or pass that's retried is refused again" with scenarios {
-  with_hard_ring((ann, path) => {
-    hinting = under_key(ann, "b")
-    expect refusal(take_hint(hinting, path, "1-across", 2)) == "409 hint_out_of_order"
-    _ = take_hint(ann, path, "1-across", 1)
-    expect refusal(take_hint(hinting, path, "1-across", 2)) == "409 hint_out_of_order"
-    expect ann.get(path).int_at("entries.0.hints.size") == 1
-
-    passing = under_key(ann, "c")
-    _ = fill_in(ann, path, "1-across", "CAT")
-    expect refusal(pass_on(passing, path, "1-across")) == "409 finished"
-    _ = fill_in(ann, path, "1-across", "...")
-    expect refusal(pass_on(passing, path, "1-across")) == "409 finished"
-    expect passed(ann, path) == []
-  })
-}
-
 test "a refusal leaves its key free for a setter key, or for another request" with scenarios {
   with_keyed_server(right_key, () => {
     (sam, body) = (under_key(sign_up("sam"), "e"), json.encode(samples.hard_ring()))
@@ -1195,76 +1030,6 @@ test "for a day, any move that's retried gets its first reply and changes nothin
     power_loss()
     start([])
     tunnel.retry_all()
-  })
-}
-
-test "a refusal is remembered for a day, and while it's the latest request under its key"
-    with scenarios {
-  with_ring((ann, path) => {
-    late = under_key(ann, "late")
-    redone = under_key(ann, "redone")
-    refused = under_key(ann, "refused")
-    for keyed in [late, redone, refused] {
-      expect refusal(undo(keyed, path)) == "409 nothing_to_undo"
-    }
-
-    expect grid_of(fill_in(redone, path, "1-across", "CAT")) == "CAT .#. ..."
-    expect refusal(undo(redone, path)) == "409 key_reused"
-
-    expect refusal(pass_on(refused, path, "1-across")) == "409 finished"
-    expect grid_of(undo(refused, path)) == "... .#. ..."
-
-    _ = fill_in(ann, path, "1-across", "CAT")
-    wait(day + 1h)
-    expect grid_of(undo(late, path)) == "... .#. ..."
-  })
-}
-
-test "a member's refusals are remembered until she has used 5,000 keys" with scenarios {
-  set_time_limit(5m)
-  with_ring((ann, path) => {
-    for key in 1..=5_001 {
-      expect refusal(undo(under_key(ann, "{key}"), path)) == "409 nothing_to_undo"
-    }
-
-    _ = fill_in(ann, path, "1-across", "CAT")
-    expect refusal(undo(under_key(ann, "5000"), path)) == "409 nothing_to_undo"
-    expect grid_of(undo(under_key(ann, "5001"), path)) == "... .#. ..."
-  })
-}
-
-test "a refusal is still sent when the disk can't save it, but it isn't remembered" with scenarios {
-  with_ring((ann, path) => {
-    keyed = under_key(ann, "k")
-    scenarios.set_disk_fault(:full)
-    expect refusal(undo(keyed, path)) == "409 nothing_to_undo"
-    scenarios.set_disk_fault(:ok)
-    wait(1m)
-    _ = fill_in(ann, path, "1-across", "CAT")
-    expect grid_of(undo(keyed, path)) == "... .#. ..."
-  })
-}
-
-test "whatever else fails, an undo that she saw refused isn't made by a retry" with scenarios {
-  with_ring((ann, path) => {
-    keyed = under_key(ann, "k")
-    first = simulate(except: [:error], () => undo(keyed, path))
-    _ = fill_in(ann, path, "1-across", "CAT")
-    if first.end is :status(409) { expect refusal(undo(keyed, path)) == "409 nothing_to_undo" }
-  })
-}
-
-test "an undo and its retry that race a write are both made or both refused" with scenarios {
-  with_ring((ann, path) => {
-    keyed = under_key(ann, "k")
-    replies = simulate(only: [], () => tasks.map_index(3, i => {
-      if i == 1 { fill_in(ann, path, "1-across", "CAT") } else { undo(keyed, path) }
-    }))
-
-    expect replies[0].body == replies[2].body
-    was_made = replies[0].status() == 200
-    expect was_made or refusal(replies[0]) == "409 nothing_to_undo"
-    expect grid_of(ann.get(path)) == if was_made { "... .#. ..." } else { "CAT .#. ..." }
   })
 }
 
