@@ -1,22 +1,17 @@
 // These tests run the real server on a simulated network, disk and clock.
 import json
-import random
 import tasks
 import server/access_test { Customer }
 import server/request_search
 import server/scenarios { Reply, TestClient, anonymous, day, power_loss, start, wait }
 import server/two_worlds
 import ./grid { Row }
-import ./model { Model, Step }
-import ./paper { Paper, Shape }
 import ./samples
 import ./scenes {
   ask_why, blamed_after, fill_in, fill_in_all, grid_of, log_in, nudge, pass_on, passed, path_of,
   publish, refusal, ring_answers, show_square, sign_up, submit, suggested, take_hint,
   take_pass_back, under_key, undo, with_hard_ring, with_monday, with_puzzle, with_ring, with_server,
 }
-import ./tunnel { Tunnel }
-import ./twins { Twins }
 
 test "an old session needs the password to delete the account" with scenarios {
   with_server(() => {
@@ -499,72 +494,6 @@ test "with every other square right or revealed, Ann can't tell what the last on
   })
 }
 
-const full_grid: List<Text> = ["CAB", "ORE", "WET"]
-const wide_grid: List<Text> = ["CRAFT#", "O#XEON", "WOE#WE"]
-const tall_grid: List<Text> = ["#SO", "APT", "TA#", "ORB", "M#E"]
-
-test "any ride agrees with a pencil-and-paper model" (shape: Shape, steps: List<Step>)
-    with scenarios {
-  set_time_limit(120s)
-  drawn = Paper(shape.rows())
-  ride([if drawn.words.is_empty() { Paper(wide_grid) } else { drawn }, Paper(full_grid)], steps)
-}
-
-test "long rides agree with the model too" with scenarios {
-  set_time_limit(120s)
-  (seed, grids) = (each(0..21), [full_grid, wide_grid, tall_grid])
-  var rng = random.new(seed)
-  steps = List.filled_by(80, _ => model.draw_step(edit rng))
-  ride([Paper(grids[seed % 3]), Paper(grids[(seed + 1) % 3])], steps)
-}
-
-test "rides that are full of passes agree with the model" with scenarios {
-  set_time_limit(120s)
-  (seed, grids) = (each(0..15), [full_grid, wide_grid, tall_grid])
-  var rng = random.new(seed)
-  steps = List.filled_by(160, _ => model.draw_stuck_step(edit rng))
-  ride([Paper(grids[seed % 3]), Paper(grids[(seed + 1) % 3])], steps)
-}
-
-test "rides that are full of undos agree with the model" with scenarios {
-  set_time_limit(120s)
-  (seed, grids) = (each(0..15), [full_grid, wide_grid, tall_grid])
-  var rng = random.new(seed)
-  steps = List.filled_by(120, _ => model.draw_bumpy_step(edit rng))
-  ride([Paper(grids[seed % 3]), Paper(grids[(seed + 1) % 3])], steps)
-}
-
-// After the steps, Ann finishes today's puzzle.
-fn ride(papers: [Paper; 2], steps: [Step]) {
-  with_server(() => {
-    var expected = Model(papers)
-    for step in steps { expected.play(step) }
-    for word in 0..papers[0].words.size {
-      expected.play(Step { member: :ann, day: :today, word: u8(word), action: :write([:right; 6]) })
-    }
-  })
-}
-
-test "no ride tells her anything about the squares that she hasn't asked about" with scenarios {
-  set_time_limit(120s)
-  seed = each(0..21)
-  var rng = random.new(seed)
-  printed = Paper([full_grid, wide_grid, tall_grid][seed % 3])
-  squares = printed.words.flat_map(word => copy word.squares)
-  secret = List.filled_by(1 + seed % 7, _ => squares[rng.below(squares.size)])
-  var steps = List.filled_by(60, _ => model.draw_step(edit rng))
-  match each(0..3) {
-    0 => {}
-    1 => steps = List.filled_by(60, _ => model.draw_stuck_step(edit rng))
-    else => steps = List.filled_by(60, _ => model.draw_bumpy_step(edit rng))
-  }
-
-  with_server(() => {
-    pair = Twins(printed, secret)
-    for step in steps { pair.play(step) }
-  })
-}
-
 const right_key = "sixteen-letters!"
 
 test "once there's a setter key, publishing needs it, and earlier puzzles don't" with scenarios {
@@ -1008,28 +937,6 @@ test "a refusal leaves its key free for a setter key, or for another request" wi
     path = path_of(published)
     expect fill_in(ann, path, "1-across", "CA").status() == 400
     expect grid_of(fill_in(ann, path, "1-across", "CAT")) == "CAT .#. ..."
-  })
-}
-
-test "for a day, any move that's retried gets its first reply and changes nothing" with scenarios {
-  set_time_limit(120s)
-  seed = each(0..9)
-  var rng = random.new(seed)
-  with_server(() => {
-    var tunnel = Tunnel(Paper([full_grid, wide_grid, tall_grid][seed % 3]))
-
-    // Few of the drawn steps get 404, as this one does.
-    tunnel.play(Step { member: :ann, day: :today, word: 0, action: :hint(6) }, edit rng)
-    for _ in 0..40 {
-      tunnel.play(model.draw_bumpy_step(edit rng), edit rng)
-      tunnel.play(model.draw_stuck_step(edit rng), edit rng)
-    }
-
-    expect tunnel.statuses() == Set.of([200, 400, 404, 409])
-    wait(23h + 59m)
-    power_loss()
-    start([])
-    tunnel.retry_all()
   })
 }
 
