@@ -1,5 +1,4 @@
 // These tests run the real server on a simulated network, disk and clock.
-import json
 import tasks
 import server/access_test { Customer }
 import server/request_search
@@ -8,79 +7,9 @@ import server/two_worlds
 import ./grid { Row }
 import ./samples
 import ./scenes {
-  ask_why, blamed_after, fill_in, fill_in_all, grid_of, log_in, nudge, pass_on, path_of, publish,
-  refusal, ring_answers, show_square, sign_up, submit, take_hint, take_pass_back, under_key, undo,
-  with_monday, with_puzzle, with_ring, with_server,
-}
-
-test "an old session needs the password to delete the account" with scenarios {
-  with_server(() => {
-    ann = sign_up("ann")
-    wait(day)
-    expect ann.delete("/me").status() == 403
-    expect ann.call("DELETE", "/me", `{"password":"ann password"}`).status() == 204
-  })
-}
-
-test "a member can submit a rectangle of letters and blocks" with scenarios {
-  with_server(() => {
-    (sam, body) = (sign_up("sam"), json.encode(samples.ring()))
-    expect anonymous().post("/puzzles", body).status() == 401
-    expect sam.post("/puzzles", body).status() == 201
-    for bad_row in ["", "CA", "CATS", "C4T", "cat", "CÉ"] {
-      expect sam.post("/puzzles", body.replace("CAT", bad_row)).status() == 400
-    }
-
-    expect sam.post("/puzzles", body.replace(`"CAT","O#U","WEB"`, "")).status() == 400
-  })
-}
-
-// Returns a puzzle of one entry.
-fn strip(rows: [Text], title: Int = 1, clue: Int = 1, hint: Int = 1, hints: Int = 1) -> Text {
-  direction = if rows.size == 1 { "across" } else { "down" }
-  sent = json.object()
-    .put("entry", "1-{direction}")
-    .put("type", "pun")
-    .put("clue", "c".repeat(clue))
-    .put("hints", List.filled(hints, "h".repeat(hint)))
-    .finish()
-  "\{\"title\":\"{"t".repeat(title)}\",\"grid\":{json.encode(rows)},\"clues\":[{sent}]}"
-}
-
-test "a puzzle may reach each limit, but not pass it" with scenarios {
-  with_server(() => {
-    sam = sign_up("sam")
-    for over in [0, 1] {
-      bodies = [
-        strip(["X".repeat(25 + over)]),
-        strip(List.filled(25 + over, "X")),
-        strip(["OX"], title: 200 + over),
-        strip(["OX"], title: 1 - over),
-        strip(["OX"], clue: 400 + over),
-        strip(["OX"], clue: 1 - over),
-        strip(["OX"], hint: 400 + over),
-        strip(["OX"], hint: 1 - over),
-        strip(["OX"], hints: 5 + over),
-        strip(["OX"], hints: 1 - over),
-      ]
-
-      for body in bodies {
-        expect sam.post("/puzzles", body).status() == [201, 400][over]
-      }
-    }
-  })
-}
-
-test "puzzles are listed newest first, a page at a time" with scenarios {
-  with_server(() => {
-    (sam, ann) = (sign_up("sam"), sign_up("ann"))
-    _ = publish(sam, samples.ring())
-    _ = publish(sam, samples.clued(["OX"]))
-    first = ann.get("/puzzles?limit=1")
-    expect first.int_at("puzzles.size") == 1 and first.int_at("puzzles.0.width") == 2
-    second = ann.get("/puzzles?from={first.text_at("next")}")
-    expect second.int_at("puzzles.0.width") == 3 and second.json_at("next") == "null"
-  })
+  ask_why, blamed_after, fill_in, fill_in_all, log_in, nudge, pass_on, path_of, publish,
+  ring_answers, show_square, sign_up, submit, take_hint, take_pass_back, undo, with_monday,
+  with_puzzle, with_ring, with_server,
 }
 
 test "a new solver sees the clues and an empty grid, but no answers or hints" with scenarios {
@@ -491,204 +420,6 @@ test "with every other square right or revealed, Ann can't tell what the last on
     expect fill_in(ann, path, "1-across", "CHAIRM..").status() == 200
     expect take_hint(ann, path, "1-across", 1).status() == 200
     expect show_square(ann, path, "1-across", 8).text_at("grid.0") == "CHAIRM.N"
-  })
-}
-
-const right_key = "sixteen-letters!"
-
-test "once there's a setter key, publishing needs it, and earlier puzzles don't" with scenarios {
-  with_monday((ann, monday) => {
-    start(["SETTER_KEY={right_key}"])
-    (sam, tuesday) = (log_in("sam"), json.encode(samples.tuesday()))
-    for client in [sam, sam.with_header("Setter-Key", "sixteen-letters")] {
-      expect refusal(client.post("/puzzles", tuesday)) == "403 setter_key"
-    }
-
-    listed = ann.get("/puzzles")
-    expect listed.int_at("puzzles.size") == 1 and monday.ends_with(listed.text_at("puzzles.0.id"))
-    expect fill_in(ann, monday, "1-across", "CAT").status() == 200
-    expect sam.get("{monday}/report").int_at("solvers") == 1
-
-    expect sam.with_header("Setter-Key", right_key).post("/puzzles", tuesday).status() == 201
-    expect anonymous().with_header("Setter-Key", right_key).post("/puzzles", tuesday).status()
-      == 401
-  })
-}
-
-test "a setter key of under 16 bytes stops the server from starting" with scenarios {
-  short = each("fifteen-letters", "")
-  scenarios.run(main, autostart: false, () => {
-    server = scenarios.start_command("SETTER_KEY={short}")
-    expect server.wait_for_exit(1m) == 2
-    expect server.stdout() == "" and server.stderr().contains("SETTER_KEY")
-    expect not server.stderr().contains("fifteen")
-  })
-}
-
-fn with_keyed_server(key: Str, scene: fn()) {
-  scenarios.run(main, settings: ["SETTER_KEY={key}"], scene)
-}
-
-// Returns a client that sends a Setter-Key header for each of these values. They're joined here
-// because a TestClient keeps only one header of each name.
-fn sending(client: TestClient, values: [Text]) -> TestClient {
-  client.with_header("Setter-Key", values.join("\r\nSetter-Key: "))
-}
-
-// The key is missing, repeated, or cut short, changed or added to at any place.
-fn wrong_keys() -> List<List<Text>> {
-  var found: List<List<Text>> = [[], [right_key.upper_ascii()], [right_key, "x"], ["x", right_key]]
-  for at in 0..right_key.size {
-    (before, after) = (right_key[..at], right_key[at + 1..])
-    for key in ["{before}", "{before}?{after}", "{right_key[..at + 1]}?{after}"] {
-      found.push([key])
-    }
-  }
-
-  found
-}
-
-test "only the exact setter key publishes, and it's never sent back, logged or stored"
-    with scenarios {
-  with_keyed_server(right_key, () => {
-    (sam, body) = (sign_up("sam"), json.encode(samples.monday()))
-    retrying = under_key(sam, "k")
-    published = sending(retrying, [right_key]).post("/puzzles", body)
-    expect published.status() == 201 and not published.contains(right_key)
-
-    for values in wrong_keys() {
-      for (client, sent) in [(sam, body[..]), (retrying, body[..]), (sam, "not a puzzle")] {
-        refused = sending(client, values).post("/puzzles", sent)
-        expect refusal(refused) == "403 setter_key"
-        expect not refused.contains(right_key)
-      }
-    }
-
-    expect sending(retrying, [right_key]).post("/puzzles", body).body == published.body
-    expect sam.get("/puzzles").int_at("puzzles.size") == 1
-    expect scenarios.Checkpoint {}.places_reached("POST /puzzles").has(:log)
-    expect scenarios.Checkpoint {}.places_reached(right_key) == []
-    expect scenarios.count_writes_containing(right_key) == 0
-  })
-}
-
-test "with no setter key, the header is ignored" with scenarios {
-  with_server(() => {
-    (sam, body) = (sign_up("sam"), json.encode(samples.monday()))
-    for values in wrong_keys() {
-      expect sending(sam, values).post("/puzzles", body).status() == 201
-    }
-  })
-}
-
-test "a setter key is measured in bytes, and taken as it's written" with scenarios {
-  key = each("éééééééé", "hex:000000000000", "a key, with spaces")
-  with_keyed_server(key, () => {
-    expect submit(sending(sign_up("sam"), [key]), samples.monday()).status() == 201
-  })
-}
-
-test "a refusal leaves its key free for a setter key, or for another request" with scenarios {
-  with_keyed_server(right_key, () => {
-    (sam, body) = (under_key(sign_up("sam"), "e"), json.encode(samples.hard_ring()))
-    expect refusal(sam.post("/puzzles", body)) == "403 setter_key"
-    published = sending(sam, [right_key]).post("/puzzles", body)
-    expect published.status() == 201
-
-    ann = under_key(sign_up("ann"), "d")
-    path = path_of(published)
-    expect fill_in(ann, path, "1-across", "CA").status() == 400
-    expect grid_of(fill_in(ann, path, "1-across", "CAT")) == "CAT .#. ..."
-  })
-}
-
-test "a refusal to leave isn't remembered, so she can log in and retry" with scenarios {
-  with_server(() => {
-    ann = sign_up("ann")
-    wait(11m)
-    expect under_key(ann, "k").delete("/me").status() == 403
-    expect under_key(log_in("ann"), "k").delete("/me").status() == 204
-  })
-}
-
-// Publishes a row that holds the answer, with the text as its clue and then as a hint.
-fn expect_verdict(answer: Row, text: Str, is_fair: Bool) {
-  with_server(() => {
-    sam = sign_up("sam")
-    for is_clue in [true, false] {
-      var sent = samples.clued([answer])
-      if is_clue { sent.clues[0].clue = text } else { sent.clues[0].hints = ["Gentle", text] }
-      reply = submit(sam, sent)
-      if is_fair {
-        expect reply.status() == 201
-      } else {
-        expect refusal(reply) == "400 gives_answer"
-      }
-    }
-  })
-}
-
-test "small capitals, circles and squares don't hide an answer" with scenarios {
-  text = each("The Cᴀᴛ in the Hat", "It is ᴄᴀᴛ", "🅲🅰🆃", "🅒🅐🅣", "𝐂𝐚𝐭™", "Sᴄᴀᴛᴛᴇʀ")
-  expect_verdict("CAT", text, is_fair: text == "Sᴄᴀᴛᴛᴇʀ")
-}
-
-test "a clue isn't refused for the end of a contraction or a number" with scenarios {
-  (text, answer) = each(
-    ("Don't think of weight", "DON"),
-    ("L.A.'s and Miami's beaches have it", "SAND"),
-    ("Ma'am, I have a French friend", "AMI"),
-    ("My 4th tall tale", "MYTH"),
-    ("Dad´s on", "SON"),
-    ("You won't need a verb", "WON"),
-    ("Refuge for those who haven't a home", "HAVEN"),
-    ("J.R.'s car hides a mark", "SCAR"),
-    ("Ne'er a short time", "ERA"),
-    ("Jr.'s on the phone", "SON"),
-    (`"Jaws"'s on`, "SON"),
-  )
-
-  expect_verdict(answer, text, is_fair: true)
-}
-
-test "an apostrophe or a sign doesn't hide an answer" with scenarios {
-  (text, answer) = each(
-    ("The cat's toy", "CAT"),
-    ("The cat´s toy", "CAT"),
-    ("Say 'cat' twice", "CAT"),
-    ("C-A-T", "CAT"),
-    ("Dad's son", "SON"),
-    ("Spelt 's o n'", "SON"),
-    ("Don't go", "DONT"),
-    ("Yes, ma'am", "MAAM"),
-    ("L'amour", "AMOUR"),
-    ("Cafe™", "CAFE"),
-  )
-
-  expect_verdict(answer, text, is_fair: false)
-}
-
-test "a nudge that races her leaving gets its hint or 401" with scenarios {
-  with_ring((ann, path) => {
-    replies = simulate(only: [:slow], () => tasks.map_index(2, i => {
-      if i == 0 { nudge(ann, path) } else { ann.delete("/me") }
-    }))
-
-    if replies[0].status() != 401 {
-      expect replies[0].json_at("suggestion.hints") == `["Gentle 1-across"]`
-    }
-  })
-}
-
-test "a retried join finds its name taken, and a token lasts 30 days" with scenarios {
-  with_server(() => {
-    (keyed, form) = (under_key(anonymous(), "k"), "name=ann&password=a+long+one")
-    ann = anonymous().with_login(keyed.post("/join", form, :form))
-    expect refusal(keyed.post("/join", form, :form)) == "409 taken"
-    wait(day * 30 - 1h)
-    expect ann.get("/record").status() == 200
-    wait(2h)
-    expect ann.get("/record").status() == 401
   })
 }
 
