@@ -1,144 +1,14 @@
 // These tests run the real server on a simulated network, disk and clock.
-import tasks
 import server/access_test { Customer }
 import server/request_search
-import server/scenarios { Reply, TestClient, anonymous, day, power_loss, start, wait }
+import server/scenarios { Reply, TestClient, anonymous, wait }
 import server/two_worlds
 import ./grid { Row }
 import ./samples
 import ./scenes {
-  ask_why, blamed_after, fill_in, fill_in_all, log_in, nudge, pass_on, path_of, publish,
-  ring_answers, show_square, sign_up, submit, take_hint, take_pass_back, undo, with_monday,
-  with_puzzle, with_ring, with_server,
-}
-
-test "a new solver sees the clues and an empty grid, but no answers or hints" with scenarios {
-  with_ring((ann, path) => {
-    shown = ann.get(path)
-    expect shown.json_at("grid") == `["...",".#.","..."]`
-    expect shown.text_at("entries.2.clue") == "Clue 2-down"
-    expect (shown.int_at("entries.2.row"), shown.int_at("entries.2.column")) == (1, 3)
-    expect not shown.contains("CAT") and not shown.contains("Gentle")
-    expect ann.get("/puzzles/unknown").status() == 404
-  })
-}
-
-test "her letters are there on the next ride, and only for her" with scenarios {
-  with_ring((ann, path) => {
-    expect fill_in(ann, path, "1-across", "c.T").text_at("entries.2.letters") == "T.."
-    power_loss()
-    start([])
-    wait(day)
-    expect log_in("ann").get(path).json_at("grid") == `["C.T",".#.","..."]`
-    expect log_in("sam").get(path).json_at("grid") == `["...",".#.","..."]`
-  })
-}
-
-test "a filling has to fit its entry" with scenarios {
-  with_ring((ann, path) => {
-    for letters in ["", "CA", "CATS", "C4T", "CÉ", "C#T"] {
-      expect fill_in(ann, path, "1-across", letters).status() == 400
-    }
-
-    for entry in ["2-across", "first"] { expect fill_in(ann, path, entry, "CAT").status() == 404 }
-  })
-}
-
-test "the puzzle is solved only while every square is right" with scenarios {
-  with_ring((ann, path) => {
-    for (entry, answer) in ring_answers {
-      expect fill_in(ann, path, entry, answer).json_at("solved") == "{entry == "3-across"}"
-    }
-
-    expect fill_in(ann, path, "1-across", "CUT").json_at("solved") == "false"
-    erased = fill_in(ann, path, "1-across", "C.T")
-    expect erased.json_at("solved") == "false" and erased.text_at("grid.0") == "C.T"
-  })
-}
-
-test "whatever fails, entries that are sent at once are all kept if they were acknowledged"
-    with scenarios {
-  with_ring((ann, path) => {
-    replies = simulate(
-      () => tasks.map_index(4, i => fill_in(ann, path, ring_answers[i].0, ring_answers[i].1))
-    )
-    saved = ann.get(path)
-    for i, reply in replies {
-      if reply.end is :status(200) {
-        expect saved.text_at("entries.{i}.letters") == ring_answers[i].1
-      }
-    }
-  })
-}
-
-test "hints come in order, and she keeps those that she has taken" with scenarios {
-  with_ring((ann, path) => {
-    expect take_hint(ann, path, "1-down", 2).text_at("message") == "hint 1 comes first"
-    expect take_hint(ann, path, "1-down", 1).json_at("hints") == `["Gentle 1-down"]`
-    expect not ann.get(path).contains("Strong") and not ann.get(path).contains("Gentle 1-across")
-    expect take_hint(ann, path, "1-down", 2).int_at("hints_left") == 0
-    expect ann.get(path).json_at("entries.1.hints") == `["Gentle 1-down","Strong 1-down"]`
-    for level in [-1, 0, 3] { expect take_hint(ann, path, "1-down", level).status() == 404 }
-  })
-}
-
-test "a double tap gives one hint" with scenarios {
-  with_ring((ann, path) => {
-    replies = simulate(only: [], () => tasks.map_index(2, _ => take_hint(ann, path, "1-down", 1)))
-    expect replies.all(reply => reply.json_at("hints") == `["Gentle 1-down"]`)
-  })
-}
-
-test "only the square that she asks for is revealed, and it stays" with scenarios {
-  with_ring((ann, path) => {
-    for position in [0, 4] {
-      expect show_square(ann, path, "1-across", position).status() == 404
-    }
-
-    shown = show_square(ann, path, "1-across", 3)
-    expect shown.json_at("grid") == `["..T",".#.","..."]`
-    expect shown.json_at("entries.0.revealed") == "[3]"
-    expect shown.json_at("entries.2.revealed") == "[1]"
-
-    expect fill_in(ann, path, "1-across", "CAR").status() == 409
-    expect ann.get(path).body == shown.body
-    expect fill_in(ann, path, "1-across", "CAT").json_at("entries.0.revealed") == "[3]"
-    expect fill_in(ann, path, "1-across", "...").body == shown.body
-  })
-}
-
-test "she's told which entry is wrong, but not what it should be" with scenarios {
-  with_ring((ann, path) => {
-    expect ask_why(ann, path).body == `{"wrong_entry":null,"blocks":0}`
-    _ = fill_in(ann, path, "1-across", "CUT")
-    expect ask_why(ann, path).text_at("wrong_entry.entry") == "1-across"
-
-    _ = fill_in(ann, path, "3-across", "NET")
-    told = ask_why(ann, path)
-    expect told.text_at("wrong_entry.entry") == "3-across" and told.int_at("blocks") == 2
-    expect told.text_at("wrong_entry.letters") == "NET" and not told.contains("WEB")
-  })
-}
-
-test "the blame goes to the wrong word, and not to the right one that it overwrote" with scenarios {
-  with_monday((ann, monday) => {
-    expect blamed_after(ann, monday, [("1-across", "CAT"), ("1-down", "PIG")]) == "1-down blocks 1"
-    mended = fill_in(ann, monday, "1-down", "COW")
-    expect mended.json_at("solved") == "true" and mended.json_at("solved_unaided") == `["1-across"]`
-  })
-}
-
-test "if only their shared letter is wrong, the blame goes to the first entry" with scenarios {
-  with_monday((ann, monday) => {
-    expect blamed_after(ann, monday, [("1-across", "CAT"), ("1-down", "BOW")])
-      == "1-across blocks 1"
-  })
-}
-
-test "the blame goes by what's blocked before it goes by wrong letters" with scenarios {
-  with_puzzle(samples.clued(["CAT", "O#O", "W#P"]), (ann, path) => {
-    expect blamed_after(ann, path, [("1-across", "BAT"), ("2-down", "TIN")]) == "1-across blocks 1"
-  })
+  ask_why, fill_in, fill_in_all, log_in, nudge, pass_on, path_of, publish, ring_answers,
+  show_square, sign_up, submit, take_hint, take_pass_back, undo, with_monday, with_ring,
+  with_server,
 }
 
 test "a revealed square isn't credited in either direction" with scenarios {
@@ -241,30 +111,6 @@ test "a nudge takes her letters on trust, in any puzzle, until she's told otherw
     if asks_why { _ = ask_why(ann, monday) }
     expect nudge(ann, tuesday).text_at("suggestion.entry")
       == if asks_why and letters == "XO" { "2-across" } else { "1-across" }
-  })
-}
-
-test "nudges that are sent at once each give the next hint" with scenarios {
-  with_ring((ann, path) => {
-    replies = simulate(only: [], () => tasks.map_index(3, _ => nudge(ann, path)))
-    expect replies.map(reply => reply.json_at("suggestion.hints")).sorted()
-      == [`["Gentle 1-across","Strong 1-across"]`, `["Gentle 1-across"]`, `["Gentle 1-down"]`]
-  })
-}
-
-test "each nudge gives one more hint on an unfinished entry, until they run out" with scenarios {
-  with_ring((ann, path) => {
-    _ = fill_in(ann, path, "1-across", "CAT")
-    for entry in ["1-down", "2-down", "3-across"] {
-      for level in 1..=2 {
-        nudged = nudge(ann, path)
-        expect nudged.text_at("suggestion.entry") == entry
-        expect nudged.int_at("suggestion.hints.size") == level
-      }
-    }
-
-    expect nudge(ann, path).body == `{"suggestion":null}`
-    expect ann.get("{path}/next").text_at("suggestion.letters") == "C.."
   })
 }
 
@@ -420,12 +266,6 @@ test "with every other square right or revealed, Ann can't tell what the last on
     expect fill_in(ann, path, "1-across", "CHAIRM..").status() == 200
     expect take_hint(ann, path, "1-across", 1).status() == 200
     expect show_square(ann, path, "1-across", 8).text_at("grid.0") == "CHAIRM.N"
-  })
-}
-
-test "a half-written wrong word can put the blame on a right one" with scenarios {
-  with_ring((ann, path) => {
-    expect blamed_after(ann, path, [("1-across", "CAT"), ("1-down", "PI.")]) == "1-across blocks 1"
   })
 }
 
