@@ -1,7 +1,9 @@
-// Joining, logging in and leaving.
+// Joining, logging in and leaving, and what needs no account.
 import tasks
 import server/scenarios { anonymous, day, wait }
-import ../scenes { log_in, nudge, refusal, sign_up, under_key, with_ring, with_server }
+import ../scenes {
+  fill_in, grid_of, log_in, nudge, refusal, sign_up, under_key, with_ring, with_server,
+}
 
 with scenarios
 
@@ -45,4 +47,19 @@ test "a nudge that races her leaving gets its hint or 401" {
       expect replies[0].json_at("suggestion.hints") == `["Gentle 1-across"]`
     }
   })
+}
+
+test "a puzzle outlasts its setter, and his name doesn't give a new member its report" {
+  with_ring((ann, path) => {
+    _ = fill_in(ann, path, "1-across", "CAT")
+    expect log_in("sam").delete("/me").status() == 204
+    wait(each(0s, 1m))  // A member's rows are deleted in the background.
+    expect "/puzzles/{ann.get("/puzzles").text_at("puzzles.0.id")}" == path
+    expect grid_of(fill_in(ann, path, "1-down", "COW")) == "CAT O#. W.."
+    expect refusal(sign_up("sam").get("{path}/report")) == "403 not_setter"
+  })
+}
+
+test "the health check needs no token" {
+  with_server(() => { expect anonymous().get("/healthz").status() == 200 })
 }

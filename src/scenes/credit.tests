@@ -95,3 +95,15 @@ test "a report counts her from her first letter until she leaves" {
     expect sam.get(report).int_at("solvers") == 0 and scenarios.stored_rows("attempts").is_empty()
   })
 }
+
+test "a hint that's taken after the puzzle is solved still costs its entry the credit" {
+  with_ring((ann, path) => {
+    fill_in_all(ann, path, ring_answers)
+    expect take_hint(ann, path, "1-down", 1).status() == 200
+    shown = ann.get(path)
+    expect shown.json_at("solved") == "true"
+    expect shown.json_at("solved_unaided") == `["1-across","2-down","3-across"]`
+    expect ann.get("/record").json_at("types")
+      == `[{"type":"definition","tried":4,"solved_unaided":3}]`
+  })
+}

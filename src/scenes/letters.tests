@@ -1,7 +1,7 @@
 // Her view of a puzzle, and the letters that she writes in it.
 import tasks
 import server/scenarios { day, power_loss, start, wait }
-import ../scenes { fill_in, log_in, ring_answers, with_ring }
+import ../scenes { fill_in, log_in, refusal, ring_answers, show_square, with_ring }
 
 with scenarios
 
@@ -60,5 +60,13 @@ test "whatever fails, entries that are sent at once are all kept if they were ac
         expect saved.text_at("entries.{i}.letters") == ring_answers[i].1
       }
     }
+  })
+}
+
+test "a refused write says whether it doesn't fit or contradicts a revealed square" {
+  with_ring((ann, path) => {
+    expect refusal(fill_in(ann, path, "1-across", "CA")) == "400 wrong_length"
+    _ = show_square(ann, path, "1-across", 1)
+    expect refusal(fill_in(ann, path, "1-down", "BOW")) == "409 revealed"
   })
 }

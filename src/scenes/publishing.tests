@@ -1,6 +1,6 @@
 // Which puzzles are accepted, and how they're listed.
 import json
-import server/scenarios { anonymous }
+import server/scenarios { Reply, anonymous }
 import ../grid { Row }
 import ../samples
 import ../scenes { publish, refusal, sign_up, submit, with_server }
@@ -34,6 +34,10 @@ fn expect_verdict(answer: Row, text: Str, is_fair: Bool) {
       }
     }
   })
+}
+
+fn listed_paths(page: Reply) -> List<Text> {
+  List.filled_by(page.int_at("puzzles.size"), at => "/puzzles/{page.text_at("puzzles.{at}.id")}")
 }
 
 test "a member can submit a rectangle of letters and blocks" {
@@ -71,6 +75,30 @@ test "a puzzle may reach each limit, but not pass it" {
       }
     }
   })
+}
+
+test "a refused puzzle says whether its grid or its clues are at fault" {
+  with_server(() => {
+    sam = sign_up("sam")
+    expect refusal(submit(sam, samples.clued(["OX#A"]))) == "400 bad_grid"
+    var sent = samples.ring()
+    sent.clues.retain(clue => clue.entry != samples.across(3))
+    expect refusal(submit(sam, sent)) == "400 bad_clues"
+  })
+}
+
+test "the title or another entry's clue may contain an answer" {
+  with_server(() => {
+    var sent = samples.ring()
+    sent.title = "Cat"
+    sent.clues[1].clue = "Bigger than a cat"
+    expect submit(sign_up("sam"), sent).status() == 201
+  })
+}
+
+test "©, ® and a Cyrillic lookalike aren't letters of an answer, but a flag's letters are" {
+  (text, answer) = each(("©at", "CAT"), ("®at", "RAT"), ("\u{421}at", "CAT"), ("🇮🇹", "IT"))
+  expect_verdict(answer, text, is_fair: answer != "IT")
 }
 
 test "small capitals, circles and squares don't hide an answer" {
@@ -122,5 +150,19 @@ test "puzzles are listed newest first, a page at a time" {
     expect first.int_at("puzzles.size") == 1 and first.int_at("puzzles.0.width") == 2
     second = ann.get("/puzzles?from={first.text_at("next")}")
     expect second.int_at("puzzles.0.width") == 3 and second.json_at("next") == "null"
+  })
+}
+
+test "a page has 50 puzzles, unless she asks for 1 to 200" {
+  with_server(() => {
+    (sam, ann) = (sign_up("sam"), sign_up("ann"))
+    newest_first = List.filled_by(51, _ => publish(sam, samples.ring())).reversed()
+    first = ann.get("/puzzles")
+    expect listed_paths(first) == newest_first[..50]
+    second = ann.get("/puzzles?from={first.text_at("next")}")
+    expect listed_paths(second) == newest_first[50..] and second.json_at("next") == "null"
+
+    expect listed_paths(ann.get("/puzzles?limit=200")) == newest_first
+    for limit in [0, 201] { expect ann.get("/puzzles?limit={limit}").status() == 400 }
   })
 }

@@ -1,7 +1,7 @@
 // A move that's sent again under its Idempotency-Key isn't made twice. refusals.tests has the moves
 // that were refused the first time, and rides.tests retries every kind of move.
 import json
-import server/scenarios { day, wait }
+import server/scenarios { day, power_loss, start, wait }
 import ../samples
 import ../scenes {
   ask_why, fill_in, fill_in_all, grid_of, nudge, pass_on, passed, refusal, show_square, take_hint,
@@ -31,6 +31,25 @@ test "whatever fails, an undo that's retried under its key is made once" {
     expect grid_of(undo(keyed, path)) == "CAT .#. ..."
     expect refusal(undo(ann, path)) == "409 nothing_to_undo"
     expect grid_of(ann.get(path)) == "CAT .#. ..."
+  })
+}
+
+test "a late retry of a nudge shows the entry as it was, even after a restart" {
+  with_ring((ann, path) => {
+    keyed = under_key(ann, "k")
+    first = nudge(keyed, path)
+    expect first.json_at("suggestion.hints") == `["Gentle 1-across"]`
+    expect first.int_at("suggestion.hints_left") == 1
+    expect first.text_at("suggestion.letters") == "..."
+
+    expect take_hint(ann, path, "1-across", 2).status() == 200
+    expect fill_in(ann, path, "1-across", "CAT").status() == 200
+    power_loss()
+    start([])
+    retry = nudge(keyed, path)
+    expect retry.status() == 200 and retry.body == first.body
+    shown = ann.get(path)
+    expect List.filled_by(4, at => shown.int_at("entries.{at}.hints.size")) == [2, 0, 0, 0]
   })
 }
 
