@@ -15,6 +15,8 @@ data Puzzle is Json { title: Text, grid: List<Row>, clues: List<Clue> }
 data Published is Json { id: Text }
 data Drawn is Json { grid: List<Text> }
 
+const setter_key = "sixteen-letters!"
+
 fn launch(variables: List<exec.EnvVar>) -> exec.Child {
   program = settings.program("PROGRAM") else panic("PROGRAM isn't set")
   options = exec.Start {
@@ -33,12 +35,6 @@ fn start(variables: List<exec.EnvVar> = []) -> exec.Child {
   server = launch(variables)
   if Exec.stream(server, :output)?.next() is none { panic("the server didn't start") }
   server
-}
-
-fn check_empty_key() {
-  server = launch([exec.EnvVar { name: "SETTER_KEY", value: "" }])
-  if Exec.stream(server, :output)?.next() is not none { panic("it started with an empty key") }
-  if exec.wait_for_end(server) is not :exited(2) { panic("an empty key wasn't refused") }
 }
 
 // Returns a full-sized grid of two-letter entries, each with this text as its clue and five hints.
@@ -65,6 +61,10 @@ fn join(name: Str) -> web.Client {
   api
 }
 
+fn publish(setter: web.Client, puzzle: Puzzle) -> Text {
+  setter.post_json<Published>("/puzzles", json.encode(puzzle)).id
+}
+
 // Sends a request under a key, and returns the reply. It fails unless that's a 2xx.
 fn send_keyed(api: web.Client, method: Str, path: Url, key: Str, body: web.Body = :empty) -> Text {
   api.request(path, web.Request { method, headers: [("Idempotency-Key", key)], body }).lossy_text()
@@ -85,10 +85,9 @@ fn check_retries_in_short_memory() {
 
   (sam, ann, text) = (join("sam"), join("ann"), "x".repeat(400))
   clue = Clue { entry: "1-across", clue: text, hints: List.filled(5, text) }
-  cat = Puzzle { title: "Cat", grid: ["CAT"], clues: [clue] }
-  id = sam.post_json<Published>("/puzzles", json.encode(cat)).id
-  filler = json.encode(largest_puzzle(text))
-  for _ in 0..100 { _ = sam.post_json<Published>("/puzzles", filler) }
+  id = publish(sam, Puzzle { title: "Cat", grid: ["CAT"], clues: [clue] })
+  filler = largest_puzzle(text)
+  for _ in 0..100 { _ = publish(sam, filler) }
 
   _ = send_keyed(ann, "PUT", "/puzzles/{id}/entries/1-across", "b", :json(`{"letters":"B.."}`))
   for _ in 0..3 { _ = ann.post("/puzzles/{id}/nudge", :empty) }
@@ -122,50 +121,78 @@ fn check_retries_in_short_memory() {
   _ = exec.stop(server, :kill, 0s)
 }
 
-fn main() {
-  check_retries_in_short_memory()
-  var server = start()
-  var api = join("ann")
-
-  // Near misses of the answer are slow to check.
-  sent = largest_puzzle("a ".repeat(200))
-  id = api.post_json<Published>("/puzzles", json.encode(sent)).id
+// Each of these requests fails unless it gets a 2xx.
+fn check_routes(ann: web.Client, id: Str, clues: [Clue]) {
   wrong_letters = web.Request { method: "PUT", body: :json(`{"letters":"Z."}`) }
-  for clue in sent.clues {
-    _ = api.request("/puzzles/{id}/entries/{clue.entry}", wrong_letters)
+  for clue in clues {
+    _ = ann.request("/puzzles/{id}/entries/{clue.entry}", wrong_letters)
   }
 
-  // Each of these fails unless it gets a 2xx.
-  for clue in sent.clues {
-    _ = api.request("/puzzles/{id}/entries/{clue.entry}/passed", web.Request { method: "PUT" })
+  for clue in clues {
+    _ = ann.request("/puzzles/{id}/entries/{clue.entry}/passed", web.Request { method: "PUT" })
   }
 
-  _ = api.request("/puzzles/{id}/entries/1-down/passed", web.Request { method: "DELETE" })
-  _ = api.request("/puzzles/{id}/entries/1-across/hints/1", web.Request { method: "PUT" })
-  _ = api.request("/puzzles/{id}/entries/1-across/revealed/1", web.Request { method: "PUT" })
-  for route in ["nudge", "stuck"] { _ = api.post("/puzzles/{id}/{route}", :empty) }
-  for route in ["next", "report"] { _ = api.get("/puzzles/{id}/{route}") }
-  for route in ["puzzles", "record"] { _ = api.get("/{route}") }
+  _ = ann.request("/puzzles/{id}/entries/1-down/passed", web.Request { method: "DELETE" })
+  _ = ann.request("/puzzles/{id}/entries/1-across/hints/1", web.Request { method: "PUT" })
+  _ = ann.request("/puzzles/{id}/entries/1-across/revealed/1", web.Request { method: "PUT" })
+  for route in ["nudge", "stuck"] { _ = ann.post("/puzzles/{id}/{route}", :empty) }
+  for route in ["next", "report"] { _ = ann.get("/puzzles/{id}/{route}") }
+  for route in ["puzzles", "record"] { _ = ann.get("/{route}") }
+}
 
-  before_write = api.get_json<Drawn>("/puzzles/{id}")
+data LastWrite { grid_before: Drawn, view_after: List<u8> }
+
+fn make_last_write(ann: web.Client, id: Str) -> LastWrite {
+  grid_before = ann.get_json<Drawn>("/puzzles/{id}")
   misplaced = web.Request { method: "PUT", body: :json(`{"letters":"AY"}`) }
-  _ = api.request("/puzzles/{id}/entries/1-across", misplaced)
-  saved = api.get("/puzzles/{id}").body
-  _ = exec.stop(server, :kill, 0s)
-  check_empty_key()
-  server = start([exec.EnvVar { name: "SETTER_KEY", value: "sixteen-letters!" }])
-  if api.get("/puzzles/{id}").body != saved { panic("her letters are lost") }
-  undone = api.post("/puzzles/{id}/undo", :empty)
-  if json.decode<Drawn>(undone.body) != before_write { panic("her last write wasn't undone") }
+  _ = ann.request("/puzzles/{id}/entries/1-across", misplaced)
+  LastWrite { grid_before, view_after: ann.get("/puzzles/{id}").body }
+}
 
-  again = web.Request { method: "POST", body: :json(json.encode(sent)) }
-  if api.send("/puzzles", again).status() != 403 { panic("a puzzle with no key wasn't refused") }
-  api.headers.push(("Setter-Key", "sixteen-letters!"))
-  _ = api.request("/puzzles", again)
+fn check_write_is_kept_with_its_undo(ann: web.Client, id: Str, write: LastWrite) {
+  if ann.get("/puzzles/{id}").body != write.view_after { panic("her letters are lost") }
+  undone = ann.post("/puzzles/{id}/undo", :empty)
+  if json.decode<Drawn>(undone.body) != write.grid_before { panic("her last write wasn't undone") }
+}
 
+fn check_empty_setter_key_is_refused() {
+  server = launch([exec.EnvVar { name: "SETTER_KEY", value: "" }])
+  if Exec.stream(server, :output)?.next() is not none { panic("it started with an empty key") }
+  if exec.wait_for_end(server) is not :exited(2) { panic("an empty key wasn't refused") }
+}
+
+fn check_publishing_needs_setter_key(take member: web.Client, puzzle: Puzzle) {
+  request = web.Request { method: "POST", body: :json(json.encode(puzzle)) }
+  if member.send("/puzzles", request).status() != 403 {
+    panic("a puzzle with no key wasn't refused")
+  }
+
+  member.headers.push(("Setter-Key", setter_key))
+  _ = member.request("/puzzles", request)
+}
+
+fn check_clean_stop(server: exec.Child) {
   // On Windows, :term is a kill.
   stopped = exec.stop(server, :term, 10s)
   if stopped is not :exited(0) and Process.system() is not :windows {
     panic("the server didn't stop cleanly")
   }
+}
+
+fn main() {
+  check_retries_in_short_memory()
+
+  // The other checks share their data. Its clues are near misses, which are slow to check.
+  server = start()
+  (ann, largest) = (join("ann"), largest_puzzle("a ".repeat(200)))
+  id = publish(ann, largest)
+  check_routes(ann, id, largest.clues)
+  last_write = make_last_write(ann, id)
+  _ = exec.stop(server, :kill, 0s)
+
+  check_empty_setter_key_is_refused()
+  restarted = start([exec.EnvVar { name: "SETTER_KEY", value: setter_key }])
+  check_write_is_kept_with_its_undo(ann, id, last_write)
+  check_publishing_needs_setter_key(ann, largest)
+  check_clean_stop(restarted)
 }
