@@ -1,4 +1,5 @@
-// A crossword coach. setting.stet, solving.stet and coaching.stet have its routes.
+// A crossword coach. accounts.stet, setting.stet, solving.stet and coaching.stet have its routes.
+// moves.stet says what each of a solver's moves does, and saving.stet how it's saved and retried.
 //
 // What must never happen, and what stops it:
 // - A solver is shown a letter that she didn't enter or ask for. The claims below limit who reads a
@@ -28,7 +29,7 @@
 // - A move that was refused is made when it's sent again under its key. `main` has the store keep
 //   refusals, and tunnel.tests retries every kind of move.
 // - A retry loses the entry that her first reply named, or checks her letters again. The reply is
-//   kept in a form that always fits, and `coaching.change_entry` only puts its texts back.
+//   kept in a form that always fits, and `saving.restore_texts` only puts its texts back.
 // - A member fills the store with the replies that are kept for retries. `main` limits their size
 //   and their number.
 // - Someone publishes without the setter key. `State.publish` needs an `access.Setter`.

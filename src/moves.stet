@@ -1,5 +1,5 @@
-// What each of a solver's requests does to her attempt, and what she's told. The handlers only
-// load and save around these.
+// What each of a solver's requests does to her attempt, and what she's told. saving.stet loads
+// and saves around these.
 import error
 import format
 import json { Json }
@@ -9,7 +9,7 @@ import ./grid { Label }
 import ./puzzle { Entry, Puzzle }
 import ./record { Record }
 import ./suggestions
-import ./views { AboutEntry, EntryView, PuzzleView }
+import ./views { EntryView, PuzzleView }
 
 // Anything but a letter erases its square.
 pub fn fill_in(puzzle: Puzzle, edit attempt: Attempt, entry: Entry, letters: Str) -> PuzzleView {
@@ -111,12 +111,6 @@ pub Explanation is Json {
   is_saved = true
 }
 
-pub Explanation is AboutEntry {
-  fn edit_entry(edit self, change: fn(edit EntryView) fails error.Error) {
-    if edit @wrong_entry is some(view) { change(edit view) }
-  }
-}
-
 pub fn ask_why(puzzle: Puzzle, edit attempt: Attempt) -> Explanation {
   // She's shown the worst entry, and that counts as help with it.
   claim result.wrong_entry?.entry == blockers.worst(puzzle, old attempt)?.label
@@ -144,12 +138,6 @@ pub data Advice { suggestion: Suggestion? }
 pub Advice is Json {
   writes_null = true
   is_saved = true
-}
-
-pub Advice is AboutEntry {
-  fn edit_entry(edit self, change: fn(edit EntryView) fails error.Error) {
-    if edit @suggestion is some(sent) { change(edit sent.entry.value) }
-  }
 }
 
 spec fn Advice.leaves_her_a_square(self) -> Bool {

@@ -3,6 +3,7 @@
 import ./attempt { Attempt }
 import ./moves
 import ./puzzle { Entry, Puzzle }
+import ./saving
 import ./views
 
 pub fn undo_restores_grid(puzzle: Puzzle, original: Attempt, entry: Entry, letters: Str) -> Bool
@@ -24,7 +25,7 @@ pub fn retry_restores_entry(puzzle: Puzzle, earlier: Attempt, later: Attempt, en
 
   first = views.of_entry(puzzle, earlier, entry)
   var kept = copy first
-  kept.blank_texts()
-  kept.restore_texts(entry, later)
+  saving.blank_texts(edit kept)
+  saving.restore_texts(edit kept, entry, later)
   kept == first
 }

@@ -1,13 +1,10 @@
 // The routes for finding a puzzle and filling it in.
-import error
 import json { Json }
 import server/http { Request, Response, SignedIn }
 import server/verbs { Verbs }
-import ./access
-import ./attempt { Attempt }
 import ./grid { Label }
 import ./moves
-import ./puzzle { Puzzle }
+import ./saving
 import ./state { database }
 import ./views { PuzzleView }
 
@@ -36,44 +33,7 @@ fn list(_: SignedIn<Text>, request: Request, wanted: Wanted) -> Listings {
 }
 
 fn show(caller: SignedIn<Text>, request: Request, id: Str) -> PuzzleView {
-  database.read(request, state => {
-    views.of_puzzle(state.puzzle(id), access.viewer_for(caller).attempt(state, id))
-  })
-}
-
-// Edits the caller's attempt at a puzzle in one change. If `act` fails, nothing is saved.
-pub fn change_attempt(
-  caller: SignedIn<Text>,
-  request: Request,
-  id: Str,
-  act: fn(Puzzle, edit Attempt) -> Response fails error.Error,
-) -> Response {
-  database.write(request, caller, (state, tx) => {
-    // She's never sent help that isn't saved.
-    claim if succeeds { access.Viewer.save(puzzle_id: id) returned _ }
-
-    viewer = access.writer_for(tx)
-    original = viewer.attempt(state, id)
-    var attempt = copy original
-    response = act(state.puzzle(id), edit attempt)
-    viewer.save(edit state, id, original, attempt)
-    response
-  })
-}
-
-// This is for a move that replies with the whole puzzle, which may be too large to keep. A retry
-// under the same key then gets the puzzle as it is now, and the move isn't made again.
-pub fn change_grid(
-  caller: SignedIn<Text>,
-  request: Request,
-  id: Str,
-  move: fn(Puzzle, edit Attempt) -> PuzzleView fails error.Error,
-) -> Response {
-  change_attempt(caller, request, id, (puzzle, attempt) => {
-    http.json_of(200, move(puzzle, edit attempt))
-  }) catch error.Error { cause: :already_done, .. } {
-    http.json_of(200, show(caller, request, id))
-  }
+  saving.load_view(caller, request, id)
 }
 
 type Pattern = Text
@@ -93,11 +53,16 @@ pub fn fill_in(
     named.label == entry and letters == sent.letters
   }
 
-  change_grid(caller, request, id, (puzzle, attempt) => {
+  saving.move_and_send_puzzle(caller, request, id, (puzzle, attempt) => {
     moves.fill_in(puzzle, edit attempt, puzzle.entry(entry), sent.letters)
   })
 }
 
 pub fn undo(caller: SignedIn<Text>, request: Request, id: Str) -> Response {
-  change_grid(caller, request, id, (puzzle, attempt) => moves.undo(puzzle, edit attempt))
+  saving.move_and_send_puzzle(
+    caller,
+    request,
+    id,
+    (puzzle, attempt) => moves.undo(puzzle, edit attempt),
+  )
 }

@@ -1,5 +1,4 @@
 // What a solver is sent.
-import error
 import json { Json }
 import ./attempt { Attempt, Mark }
 import ./grid { block, Label }
@@ -25,33 +24,6 @@ pub data EntryView {
 pub EntryView is Json {
   clue_type as "type"
   is_saved = true
-}
-
-// A reply that shows at most one entry.
-pub trait AboutEntry {
-  edit_entry(edit self, change: fn(edit EntryView) fails error.Error) fails error.Error
-}
-
-pub EntryView is AboutEntry {
-  fn edit_entry(edit self, change: fn(edit EntryView) fails error.Error) { change(edit self) }
-}
-
-// The setter's texts are most of a view, and they never change.
-pub fn EntryView.blank_texts(edit self) {
-  @clue = ""
-  @hints = List.filled(@hints.size, "")
-}
-
-// `attempt` may be a later one, since it still has every hint that she has taken.
-pub fn EntryView.restore_texts(edit self, entry: Entry, attempt: Attempt) {
-  require @hints.size <= attempt.hint_level(entry.label)
-
-  // It tells her nothing new about her letters, and shows no further hint.
-  claim identical(self, EntryView { ..old self, clue: @clue, hints: @hints })
-  claim @hints.size == (old @hints).size
-
-  @clue = entry.clue
-  @hints = attempt.hints_taken(entry)[..@hints.size]
 }
 
 pub fn of_entry(puzzle: Puzzle, attempt: Attempt, entry: Entry) -> EntryView {
