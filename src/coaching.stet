@@ -1,14 +1,13 @@
 // The routes for a solver who wants help.
-import json { Json }
 import server/http { Request, Response, SignedIn }
 import server/verbs { Verbs }
 import ./access
 import ./grid { Label }
-import ./moves { Advice }
-import ./puzzle { ClueType }
+import ./moves
 import ./saving
 import ./solution { Solution }
 import ./state { database }
+import ./views { Advice, RecordView }
 
 pub fn add_routes(edit router: http.Router<Text>) {
   router.read("GET /puzzles/:id/next", suggest)
@@ -99,27 +98,13 @@ pub fn reveal_square(
 }
 
 pub fn explain_stuck(caller: SignedIn<Text>, request: Request, id: Str) -> Response {
-  saving.move_and_send_entry(
-    caller,
-    request,
-    id,
-    (puzzle, attempt) => moves.ask_why(puzzle, edit attempt),
-  )
+  saving.move_and_send_entry(caller, request, id, (puzzle, attempt) => {
+    moves.ask_why(puzzle, edit attempt)
+  })
 }
-
-data TypeRecord { clue_type: ClueType, tried: Int, solved_unaided: Int }
-TypeRecord is Json { clue_type as "type" }
-
-data RecordView is Json { types: List<TypeRecord> }
 
 fn show_record(caller: SignedIn<Text>, request: Request) -> RecordView {
   claim never uses Solution.confirms
 
-  record = database.read(request, state => access.viewer_for(caller).record(state))
-  types = ClueType.all.map(clue_type => {
-    tally = record.tally(clue_type)
-    TypeRecord { clue_type, tried: tally.tried, solved_unaided: tally.solved_unaided }
-  })
-
-  RecordView { types: types.filter(line => line.tried > 0) }
+  views.of_record(database.read(request, state => access.viewer_for(caller).record(state)))
 }

@@ -2,14 +2,13 @@
 // and saves around these.
 import error
 import format
-import json { Json }
 import ./attempt { Attempt, Letter }
 import ./blockers
 import ./grid { Label }
 import ./puzzle { Entry, Puzzle }
 import ./record { Record }
 import ./suggestions
-import ./views { EntryView, PuzzleView }
+import ./views { Advice, EntryView, Explanation, PuzzleView, Suggestion }
 
 // Anything but a letter erases its square.
 pub fn fill_in(puzzle: Puzzle, edit attempt: Attempt, entry: Entry, letters: Str) -> PuzzleView {
@@ -103,14 +102,6 @@ pub fn reveal_square(
   views.of_puzzle(puzzle, attempt)
 }
 
-// It doesn't say which entries are blocked, since that would point to the wrong squares.
-pub data Explanation { wrong_entry: EntryView?, blocks: Int }
-
-pub Explanation is Json {
-  writes_null = true
-  is_saved = true
-}
-
 pub fn ask_why(puzzle: Puzzle, edit attempt: Attempt) -> Explanation {
   // She's shown the worst entry, and that counts as help with it.
   claim result.wrong_entry?.entry == blockers.worst(puzzle, old attempt)?.label
@@ -131,20 +122,6 @@ pub fn ask_why(puzzle: Puzzle, edit attempt: Attempt) -> Explanation {
     blocks: blockers.blocked_by(puzzle, attempt, found),
   }
 }
-
-pub data Suggestion { entry: format.Flat<EntryView>, filled_crossings: Int, opens: Int }
-pub data Advice { suggestion: Suggestion? }
-
-pub Advice is Json {
-  writes_null = true
-  is_saved = true
-}
-
-spec fn Advice.leaves_her_a_square(self) -> Bool {
-  if @suggestion is some(sent) { sent.entry.value.letters.has('.') } else { true }
-}
-
-spec fn Advice.label(self) -> Label? { @suggestion?.entry.value.entry }
 
 // `record` is from her other puzzles.
 pub fn suggest(puzzle: Puzzle, attempt: Attempt, take record: Record) -> Advice {

@@ -11,11 +11,10 @@ import json { Json }
 import server/http { Request, Response, SignedIn }
 import ./access
 import ./attempt { Attempt }
-import ./moves { Advice, Explanation }
 import ./puzzle { Entry, Puzzle }
 import ./record { Record }
 import ./state { database }
-import ./views { EntryView, PuzzleView }
+import ./views { Advice, EntryView, Explanation, PuzzleView }
 
 pub fn load_view(caller: SignedIn<Text>, request: Request, id: Str) -> PuzzleView {
   database.read(request, state => {

@@ -69,7 +69,7 @@ pub fn nudge_hides_answers(
 }
 
 // As a function that edits nothing, it's known to depend only on the fields that it reads.
-fn nudged(puzzle: Puzzle, attempt: Attempt, record: Record) -> Outcome<moves.Advice> {
+fn nudged(puzzle: Puzzle, attempt: Attempt, record: Record) -> Outcome<views.Advice> {
   outcome(attempt, own => moves.nudge(puzzle, edit own, record))
 }
 

@@ -6,7 +6,7 @@ import ./grid { Label }
 import ./moves
 import ./saving
 import ./state { database }
-import ./views { PuzzleView }
+import ./views { Listing, Listings, PuzzleView }
 
 pub fn add_routes(edit router: http.Router<Text>) {
   router.read("GET /puzzles", list)
@@ -17,10 +17,6 @@ pub fn add_routes(edit router: http.Router<Text>) {
 
 type PageSize = Int where 1 <= it <= 200
 data Wanted is http.Query { from: Text = "", limit: PageSize = 50 }
-
-data Listing { id: Text, title: Text, width: Int, height: Int }
-data Listings { puzzles: List<Listing>, next: Text? }
-Listings is Json { writes_null = true }
 
 fn list(_: SignedIn<Text>, request: Request, wanted: Wanted) -> Listings {
   database.read(request, state => {
@@ -59,10 +55,7 @@ pub fn fill_in(
 }
 
 pub fn undo(caller: SignedIn<Text>, request: Request, id: Str) -> Response {
-  saving.move_and_send_puzzle(
-    caller,
-    request,
-    id,
-    (puzzle, attempt) => moves.undo(puzzle, edit attempt),
-  )
+  saving.move_and_send_puzzle(caller, request, id, (puzzle, attempt) => {
+    moves.undo(puzzle, edit attempt)
+  })
 }

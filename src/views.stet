@@ -1,8 +1,10 @@
 // What a solver is sent.
+import format
 import json { Json }
 import ./attempt { Attempt, Mark }
 import ./grid { block, Label }
 import ./puzzle { ClueType, Entry, Puzzle }
+import ./record { Record }
 
 // `row` and `column` are those of the first square, and `revealed` lists positions in the entry.
 // They all count from 1.
@@ -24,6 +26,56 @@ pub data EntryView {
 pub EntryView is Json {
   clue_type as "type"
   is_saved = true
+}
+
+// `solved_unaided` is left out until the whole puzzle is solved, since it says which entries are
+// right.
+pub data PuzzleView is Json {
+  title: Text,
+  solved: Bool,
+  solved_unaided: List<Label>?,
+  grid: List<Text>,
+  entries: List<EntryView>,
+}
+
+pub data Suggestion { entry: format.Flat<EntryView>, filled_crossings: Int, opens: Int }
+pub data Advice { suggestion: Suggestion? }
+
+pub Advice is Json {
+  writes_null = true
+  is_saved = true
+}
+
+pub spec fn Advice.leaves_her_a_square(self) -> Bool {
+  if @suggestion is some(sent) { sent.entry.value.letters.has('.') } else { true }
+}
+
+pub spec fn Advice.label(self) -> Label? { @suggestion?.entry.value.entry }
+
+// It doesn't say which entries are blocked, since that would point to the wrong squares.
+pub data Explanation { wrong_entry: EntryView?, blocks: Int }
+
+pub Explanation is Json {
+  writes_null = true
+  is_saved = true
+}
+
+pub data TypeRecord { clue_type: ClueType, tried: Int, solved_unaided: Int }
+pub TypeRecord is Json { clue_type as "type" }
+
+pub data RecordView is Json { types: List<TypeRecord> }
+
+pub data Listing { id: Text, title: Text, width: Int, height: Int }
+pub data Listings { puzzles: List<Listing>, next: Text? }
+pub Listings is Json { writes_null = true }
+
+pub fn of_record(record: Record) -> RecordView {
+  types = ClueType.all.map(clue_type => {
+    tally = record.tally(clue_type)
+    TypeRecord { clue_type, tried: tally.tried, solved_unaided: tally.solved_unaided }
+  })
+
+  RecordView { types: types.filter(line => line.tried > 0) }
 }
 
 pub fn of_entry(puzzle: Puzzle, attempt: Attempt, entry: Entry) -> EntryView {
@@ -55,16 +107,6 @@ pub fn of_entry(puzzle: Puzzle, attempt: Attempt, entry: Entry) -> EntryView {
     hints: attempt.hints_taken(entry),
     hints_left: entry.hints.levels() - attempt.hint_level(entry.label),
   }
-}
-
-// `solved_unaided` is left out until the whole puzzle is solved, since it says which entries are
-// right.
-pub data PuzzleView is Json {
-  title: Text,
-  solved: Bool,
-  solved_unaided: List<Label>?,
-  grid: List<Text>,
-  entries: List<EntryView>,
 }
 
 pub fn of_puzzle(puzzle: Puzzle, attempt: Attempt) -> PuzzleView {
