@@ -27,7 +27,8 @@ pub fn Submission.to_puzzle(self, setter: Str) -> Puzzle {
 
   var entries = List<Entry>()
   for position, slot in slots {
-    sent = @clue_for(slot)
+    sent = @only_clue_for(slot.label)
+    sent.refuse_if_it_gives(slot.answer)
     entries.push(Entry {
       label: slot.label,
       squares: slot.squares,
@@ -60,17 +61,21 @@ fn slots_by_square(slots: [Slot]) -> Map<Square, List<Size>> {
   found
 }
 
-fn Submission.clue_for(self, slot: Slot) -> SentClue {
-  Label { number, direction } = slot.label
-  [sent] = @clues.filter(clue => clue.entry == slot.label)
+// Fails with 400 if the entry has no clue, or several.
+fn Submission.only_clue_for(self, label: Label) -> SentClue {
+  Label { number, direction } = label
+  [sent] = @clues.filter(clue => clue.entry == label)
     else fail error.bad_request("{number}-{direction} needs exactly one clue", code: "bad_clues")
 
-  if spells_out(sent.clue, slot.answer) or sent.hints.any(hint => spells_out(hint, slot.answer)) {
+  sent
+}
+
+fn SentClue.refuse_if_it_gives(self, answer: Str) {
+  Label { number, direction } = @entry
+  if spells_out(@clue, answer) or @hints.any(hint => spells_out(hint, answer)) {
     fail error.bad_request(
       "the clue or a hint for {number}-{direction} spells out its answer",
       code: "gives_answer",
     )
   }
-
-  sent
 }
