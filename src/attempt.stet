@@ -1,4 +1,7 @@
 // One solver's work on one puzzle. Each subject has a part of its own in attempt/.
+//
+// A function whose name ends in `_spec` says, for the proofs, what the one without that ending has
+// to return. Neither may call the other, or one mistake would change both.
 part attempt/letters
 part attempt/checking
 part attempt/undo

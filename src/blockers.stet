@@ -5,7 +5,7 @@ import ./puzzle { Entry, Puzzle }
 // Counts the entries that cross this one at a wrong letter. An unfinished entry isn't blamed for a
 // letter that it got from a finished one, or she'd be sent to a clue that she has never tried.
 pub fn blocked_by(puzzle: Puzzle, attempt: Attempt, entry: Entry) -> Int {
-  claim result == blocks(puzzle, attempt, entry)
+  claim result == blocked_by_spec(puzzle, attempt, entry)
 
   is_finished = attempt.has_finished(entry)
   entry.crossings.count(crossing => {
@@ -14,9 +14,9 @@ pub fn blocked_by(puzzle: Puzzle, attempt: Attempt, entry: Entry) -> Int {
   })
 }
 
-pub spec fn blocks(puzzle: Puzzle, attempt: Attempt, entry: Entry) -> Int {
+pub spec fn blocked_by_spec(puzzle: Puzzle, attempt: Attempt, entry: Entry) -> Int {
   entry.crossings.count(crossing => {
-    attempt.is_slip(puzzle, crossing.square)
+    attempt.is_wrong_at_spec(puzzle, crossing.square)
       and (not attempt.has_gap(entry)
         or puzzle.entries.get(crossing.other) is some(other) and attempt.has_gap(other))
   })
@@ -25,18 +25,19 @@ pub spec fn blocks(puzzle: Puzzle, attempt: Attempt, entry: Entry) -> Int {
 // The entry at this position is wrong, and comes ahead of each other wrong one.
 pub spec fn is_worst(puzzle: Puzzle, attempt: Attempt, at: Int) -> Bool {
   puzzle.entries.get(at) is some(entry)
-    and attempt.has_slip(puzzle, entry)
+    and attempt.has_wrong_letter_spec(puzzle, entry)
     and every rival_at, rival in puzzle.entries {
-      lead = blocks(puzzle, attempt, entry) - blocks(puzzle, attempt, rival)
-      fewer_gaps = gaps(attempt, rival) - gaps(attempt, entry)
-      more_slips = slips(puzzle, attempt, entry) - slips(puzzle, attempt, rival)
-      if attempt.has_slip(puzzle, rival) {
+      lead = blocked_by_spec(puzzle, attempt, entry) - blocked_by_spec(puzzle, attempt, rival)
+      fewer_gaps = empty_squares_spec(attempt, rival) - empty_squares_spec(attempt, entry)
+      more_wrong =
+        wrong_letters_spec(puzzle, attempt, entry) - wrong_letters_spec(puzzle, attempt, rival)
+      if attempt.has_wrong_letter_spec(puzzle, rival) {
         if lead != 0 {
           lead > 0
         } else if fewer_gaps != 0 {
           fewer_gaps > 0
-        } else if more_slips != 0 {
-          more_slips > 0
+        } else if more_wrong != 0 {
+          more_wrong > 0
         } else {
           at <= rival_at
         }
@@ -44,22 +45,22 @@ pub spec fn is_worst(puzzle: Puzzle, attempt: Attempt, at: Int) -> Bool {
     }
 }
 
-spec fn gaps(attempt: Attempt, entry: Entry) -> Int {
+spec fn empty_squares_spec(attempt: Attempt, entry: Entry) -> Int {
   entry.squares.count(square => attempt.is_gap(square))
 }
 
-spec fn slips(puzzle: Puzzle, attempt: Attempt, entry: Entry) -> Int {
-  entry.squares.count(square => attempt.is_slip(puzzle, square))
+spec fn wrong_letters_spec(puzzle: Puzzle, attempt: Attempt, entry: Entry) -> Int {
+  entry.squares.count(square => attempt.is_wrong_at_spec(puzzle, square))
 }
 
 fn empty_squares(attempt: Attempt, entry: Entry) -> Int {
-  claim result == gaps(attempt, entry)
+  claim result == empty_squares_spec(attempt, entry)
 
   entry.squares.count(square => not attempt.is_filled(square))
 }
 
 fn wrong_letters(puzzle: Puzzle, attempt: Attempt, entry: Entry) -> Int {
-  claim result == slips(puzzle, attempt, entry)
+  claim result == wrong_letters_spec(puzzle, attempt, entry)
 
   entry.squares.count(square => attempt.is_wrong_at(puzzle, square))
 }
@@ -67,14 +68,14 @@ fn wrong_letters(puzzle: Puzzle, attempt: Attempt, entry: Entry) -> Int {
 // A tie goes to the entry with the fewest empty squares and then the most wrong letters, which is
 // the likeliest to be one that she wrote. After that it goes to the first.
 pub fn worst(puzzle: Puzzle, attempt: Attempt) -> Entry? {
-  claim (result is none) == puzzle.entries.all(entry => not attempt.has_mistake(puzzle, entry))
+  claim (result is none) == puzzle.entries.all(entry => not attempt.has_wrong_letter(puzzle, entry))
   claim if result is some(found) {
-    puzzle.entries.has(found) and attempt.has_mistake(puzzle, found)
+    puzzle.entries.has(found) and attempt.has_wrong_letter(puzzle, found)
   }
 
   claim if result is some(found) {
     every entry in puzzle.entries {
-      if attempt.has_mistake(puzzle, entry) {
+      if attempt.has_wrong_letter(puzzle, entry) {
         blocked_by(puzzle, attempt, entry) <= blocked_by(puzzle, attempt, found)
       }
     }
@@ -88,12 +89,13 @@ pub fn worst(puzzle: Puzzle, attempt: Attempt) -> Entry? {
   }
 
   // These settle the result, ties included, which secrecy.stet relies on.
-  claim (result is none) == every entry in puzzle.entries { not attempt.has_slip(puzzle, entry) }
+  claim (result is none)
+    == every entry in puzzle.entries { not attempt.has_wrong_letter_spec(puzzle, entry) }
   claim if result is some(found) {
     any at, entry in puzzle.entries { identical(entry, found) and is_worst(puzzle, attempt, at) }
   }
 
-  puzzle.entries.filter(entry => attempt.has_mistake(puzzle, entry)).min_by(entry => {
+  puzzle.entries.filter(entry => attempt.has_wrong_letter(puzzle, entry)).min_by(entry => {
     (
       -blocked_by(puzzle, attempt, entry),
       empty_squares(attempt, entry),

@@ -214,7 +214,8 @@ fn next_reply(sheet: Sheet, other: Sheet) -> Text {
 fn ask_why(edit sheet: Sheet, solver: TestClient, path: Str) {
   reply = scenes.ask_why(solver, path)
   wrong = sheet.paper.words.filter(word => word.squares.any(square => sheet.is_wrong(square)))
-  ranked = wrong.sorted_by(word => (-sheet.blocks(word), sheet.gaps(word), -sheet.mistakes(word)))
+  ranked =
+    wrong.sorted_by(word => (-sheet.blocks(word), sheet.gaps(word), -sheet.wrong_letters(word)))
   [worst, ..] = ranked else {
     expect reply.body == `{"wrong_entry":null,"blocks":0}`
     return
@@ -285,7 +286,7 @@ fn report(sheets: [Sheet]) -> Text {
     entry: word.label,
     clue: word.clue(),
     clue_type: word.clue_type,
-    solved_unaided: sheets.count(sheet => sheet.is_own_work(word)),
+    solved_unaided: sheets.count(sheet => sheet.solved_unaided(word)),
     needed_help: sheets.count(sheet => sheet.was_helped(word)),
     took_hint: List.filled_by(word.hints.size, at => sheets.count(sheet => sheet.hints(word) > at)),
     had_reveal: sheets.count(sheet => sheet.has_shown(word)),

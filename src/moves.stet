@@ -107,7 +107,7 @@ pub fn ask_why(puzzle: Puzzle, edit attempt: Attempt) -> Explanation {
   claim result.wrong_entry?.entry == blockers.worst(puzzle, old attempt)?.label
   claim if blockers.worst(puzzle, old attempt) is some(worst) { attempt.was_told_wrong(worst) }
   claim if blockers.worst(puzzle, old attempt) is some(worst) {
-    result.blocks == blockers.blocks(puzzle, attempt, worst)
+    result.blocks == blockers.blocked_by_spec(puzzle, attempt, worst)
   } else {
     result.blocks == 0 and identical(attempt, old attempt)
   }

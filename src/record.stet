@@ -40,8 +40,9 @@ spec fn Record.adds_up(
       == was.tried
         + entries.count(entry => entry.clue_type == clue_type and attempt.has_tried(entry))
     and now.solved_unaided
-      == was.solved_unaided
-        + entries.count(entry => entry.clue_type == clue_type and attempt.is_own_guess(entry))
+      == was.solved_unaided + entries.count(
+        entry => entry.clue_type == clue_type and attempt.is_finished_without_help(entry)
+      )
 }
 
 // This is for the puzzle in hand, where an entry that she's still working on doesn't count yet.

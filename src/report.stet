@@ -51,7 +51,8 @@ pub fn Report.add(edit self, puzzle: Puzzle, attempt: Attempt) {
   }
 }
 
-// Each of the first `count` clues gains an unaided solver if it's her own work, and no other does.
+// Each of the first `count` clues gains an unaided solver if she solved it unaided, and no other
+// does.
 spec fn Report.credits(
   self,
   earlier: Report,
@@ -60,8 +61,9 @@ spec fn Report.credits(
   attempt: Attempt,
 ) -> Bool {
   @clues.size == earlier.clues.size and every at, clue in @clues {
-    is_hers =
-      at < count and puzzle.entries.get(at) is some(entry) and attempt.is_own_work(puzzle, entry)
+    is_hers = at < count
+      and puzzle.entries.get(at) is some(entry)
+      and attempt.solved_unaided_spec(puzzle, entry)
     clue.solved_unaided == earlier.clues[at].solved_unaided + if is_hers { 1 } else { 0 }
   }
 }

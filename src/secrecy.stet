@@ -32,14 +32,14 @@ spec fn saves_the_same<T>(first: Outcome<T>, second: Outcome<T>) -> Bool {
 }
 
 // Each letter that she has entered is right in both puzzles, or wrong in both.
-spec fn has_same_slips(attempt: Attempt, puzzle: Puzzle, twin: Puzzle) -> Bool {
+spec fn has_same_wrong_letters(attempt: Attempt, puzzle: Puzzle, twin: Puzzle) -> Bool {
   every square: Size {
-    attempt.is_slip(puzzle, square) == attempt.is_slip(twin, square)
+    attempt.is_wrong_at_spec(puzzle, square) == attempt.is_wrong_at_spec(twin, square)
   }
 }
 
 spec fn solves_just_one(attempt: Attempt, puzzle: Puzzle, twin: Puzzle) -> Bool {
-  attempt.is_all_right(puzzle) != attempt.is_all_right(twin)
+  attempt.has_solved_all_spec(puzzle) != attempt.has_solved_all_spec(twin)
 }
 
 pub fn suggestion_hides_answers(
@@ -185,20 +185,20 @@ pub fn explanation_hides_answers(
   claim result
 
   twin = Puzzle { ..puzzle, solution }
-  proof same_slips_have_same_worst(puzzle, solution, attempt)
+  proof same_wrong_letters_have_same_worst(puzzle, solution, attempt)
   first = outcome(attempt, own => moves.ask_why(puzzle, edit own))
   second = outcome(attempt, own => moves.ask_why(twin, edit own))
-  prove if has_same_slips(attempt, puzzle, twin) {
+  prove if has_same_wrong_letters(attempt, puzzle, twin) {
     identical(blockers.worst(puzzle, attempt), blockers.worst(twin, attempt))
   }
 
-  proof_only(not has_same_slips(attempt, puzzle, twin) or identical(first, second))
+  proof_only(not has_same_wrong_letters(attempt, puzzle, twin) or identical(first, second))
 }
 
 // The order of blame leaves no ties, and is the same in both puzzles.
-proof fn same_slips_have_same_worst(puzzle: Puzzle, solution: Solution, attempt: Attempt) {
+proof fn same_wrong_letters_have_same_worst(puzzle: Puzzle, solution: Solution, attempt: Attempt) {
   spec twin = Puzzle { ..puzzle, solution }
-  claim if has_same_slips(attempt, puzzle, twin) {
+  claim if has_same_wrong_letters(attempt, puzzle, twin) {
     every at in 0..puzzle.entries.size {
       every twin_at in 0..puzzle.entries.size {
         if blockers.is_worst(puzzle, attempt, at) and blockers.is_worst(twin, attempt, twin_at) {

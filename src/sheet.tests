@@ -51,7 +51,9 @@ pub fn Sheet.is_full(self, word: Word) -> Bool { @gaps(word) == 0 }
 
 pub fn Sheet.is_wrong(self, square: Int) -> Bool { @letters[square] == 'Z' }
 
-pub fn Sheet.mistakes(self, word: Word) -> Int { word.squares.count(square => @is_wrong(square)) }
+pub fn Sheet.wrong_letters(self, word: Word) -> Int {
+  word.squares.count(square => @is_wrong(square))
+}
 
 pub fn Sheet.has_shown(self, word: Word) -> Bool { word.squares.any(square => @shown.has(square)) }
 
@@ -59,7 +61,7 @@ pub fn Sheet.was_helped(self, word: Word) -> Bool {
   @has_shown(word) or @hinted.has(word.label) or @blamed.has(word.label)
 }
 
-pub fn Sheet.is_own_work(self, word: Word) -> Bool {
+pub fn Sheet.solved_unaided(self, word: Word) -> Bool {
   word.squares.all(square => @letters[square] == @paper.answers[square]) and not @was_helped(word)
 }
 
@@ -127,7 +129,7 @@ data View is Json {
 
 pub fn Sheet.view(self) -> Text {
   solved = @letters == @paper.answers
-  unaided = @paper.words.filter(word => @is_own_work(word)).map(word => copy word.label)
+  unaided = @paper.words.filter(word => @solved_unaided(word)).map(word => copy word.label)
   json.encode(View {
     title: "Paper",
     solved,

@@ -111,9 +111,9 @@ pub fn of_entry(puzzle: Puzzle, attempt: Attempt, entry: Entry) -> EntryView {
 
 pub fn of_puzzle(puzzle: Puzzle, attempt: Attempt) -> PuzzleView {
   claim is_drawing_of(result.grid, puzzle, attempt)
-  claim result.solved == attempt.is_all_right(puzzle)
+  claim result.solved == attempt.has_solved_all_spec(puzzle)
   claim (result.solved_unaided is not none) == result.solved
-  claim if result.solved_unaided is some(labels) { labels == own_work(puzzle, attempt) }
+  claim if result.solved_unaided is some(labels) { labels == unaided_entries_spec(puzzle, attempt) }
 
   solved = attempt.has_solved_all(puzzle)
   PuzzleView {
@@ -125,12 +125,14 @@ pub fn of_puzzle(puzzle: Puzzle, attempt: Attempt) -> PuzzleView {
   }
 }
 
-pub spec fn own_work(puzzle: Puzzle, attempt: Attempt) -> [Label] {
-  puzzle.entries.filter(entry => attempt.is_own_work(puzzle, entry)).map(entry => entry.label)
+pub spec fn unaided_entries_spec(puzzle: Puzzle, attempt: Attempt) -> [Label] {
+  puzzle.entries
+    .filter(entry => attempt.solved_unaided_spec(puzzle, entry))
+    .map(entry => entry.label)
 }
 
 fn unaided_entries(puzzle: Puzzle, attempt: Attempt) -> List<Label> {
-  claim result == own_work(puzzle, attempt)
+  claim result == unaided_entries_spec(puzzle, attempt)
 
   puzzle.entries.filter(entry => attempt.solved_unaided(puzzle, entry)).map(entry => entry.label)
 }

@@ -22,23 +22,24 @@ pub spec fn Attempt.has_tried(self, entry: Entry) -> Bool {
     or @was_told_wrong(entry)
 }
 
-// She entered every letter herself, right or wrong, and had no help.
-pub spec fn Attempt.is_own_guess(self, entry: Entry) -> Bool {
+// She entered every letter herself, right or wrong, and had no help. Her record credits this, since
+// it doesn't look at the answers.
+pub spec fn Attempt.is_finished_without_help(self, entry: Entry) -> Bool {
   @hint_level(entry.label) == 0
     and not @was_told_wrong(entry)
     and every square in entry.squares { @marks.get(square) is some(:entered(_)) }
 }
 
 // She entered every letter herself, and it's the right one. So a revealed square rules out any
-// entry that passes through it.
-pub spec fn Attempt.is_own_work(self, puzzle: Puzzle, entry: Entry) -> Bool {
+// entry that passes through it. A solved puzzle's list and the setter's report credit this.
+pub spec fn Attempt.solved_unaided_spec(self, puzzle: Puzzle, entry: Entry) -> Bool {
   @hint_level(entry.label) == 0 and not @was_told_wrong(entry) and every square in entry.squares {
     @marks.get(square) is some(:entered(letter)) and puzzle.solution.has(square, letter)
   }
 }
 
 pub fn Attempt.solved_unaided(self, puzzle: Puzzle, entry: Entry) -> Bool {
-  claim result == @is_own_work(puzzle, entry)
+  claim result == @solved_unaided_spec(puzzle, entry)
 
   @has_solved(puzzle, entry) and not @had_help(entry)
 }

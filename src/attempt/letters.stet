@@ -3,6 +3,7 @@ part of attempt
 
 pub fn Attempt.is_filled(self, square: Square) -> Bool { @marks[square] is not :empty }
 
+// These two specify the opposites of `is_filled` and `has_finished`.
 pub spec fn Attempt.is_gap(self, square: Square) -> Bool { @marks.get(square) is some(:empty) }
 
 pub spec fn Attempt.has_gap(self, entry: Entry) -> Bool {

@@ -36,6 +36,7 @@ spec fn letter_in(marks: [Mark], square: Square) -> u8 {
   if marks.get(square) is some(:entered(letter) | :revealed(letter)) { letter } else { '.' }
 }
 
+// This specifies the opposite of `has_same_letters`.
 spec fn is_rewritten(entry: Entry, earlier: [Mark], later: [Mark]) -> Bool {
   any square in entry.squares { letter_in(later, square) != letter_in(earlier, square) }
 }
