@@ -59,60 +59,75 @@ pub State is saved_state.Stored {
   keeps_members = true
 
   // This runs after every change, whichever route made it. If a rule is broken, nothing is saved.
-  // Those that use `keeps_rule` are also proved for every route.
+  // All but those that use `guard_rule` are also proved for every route.
   fn rules(before: State, after: State, edit tx: Tx) {
     State { puzzles, attempts } = after  // A new table won't compile until it's listed here.
 
-    puzzles_are_fixed = puzzles.all_old_rows(before.puzzles, _ => false)
-    kept_puzzles_are_fixed = tx.keeps_rule("a published puzzle never changes", puzzles_are_fixed)
-    proved require kept_puzzles_are_fixed
+    // This is `prove_rule` written out. Without a `proved require` of its own, this function would
+    // be asked to prove the other rules itself, and couldn't leave them to the routes.
+    is_kept = tx.keeps_rule(
+      "a published puzzle never changes",
+      puzzles.all_old_rows(before.puzzles, _ => false),
+    )
+    proved require is_kept
 
-    true_setter = puzzles.all_new_values(before.puzzles, row => row.setter, id => id == tx.user_id)
-    tx.guard_rule("a puzzle belongs to the member who submitted it", true_setter)
+    tx.guard_rule(
+      "a puzzle belongs to the member who submitted it",
+      puzzles.all_new_values(before.puzzles, row => row.setter, id => id == tx.user_id),
+    )
 
-    only_own = attempts.all_changes(before.attempts, ((solver, _), _, _) => solver == tx.user_id)
-      and attempts.all_new_values(before.attempts, row => row.owner, id => id == tx.user_id)
-    kept_only_own = tx.keeps_rule("a solver can change only her own attempts", only_own)
-    proved require kept_only_own
+    prove_rule(
+      edit tx,
+      "a solver can change only her own attempts",
+      attempts.all_changes(before.attempts, ((solver, _), _, _) => solver == tx.user_id)
+        and attempts.all_new_values(before.attempts, row => row.owner, id => id == tx.user_id),
+    )
 
-    one_hint =
-      all_steps(before, after, tx, (_, earlier, later) => later.is_within_one_hint_of(earlier))
-    kept_one_hint = tx.keeps_rule("hints come one level at a time", one_hint)
-    proved require kept_one_hint
+    prove_rule(
+      edit tx,
+      "hints come one level at a time",
+      all_steps(before, after, tx, (_, earlier, later) => later.is_within_one_hint_of(earlier)),
+    )
 
-    stays_revealed =
-      all_steps(before, after, tx, (_, earlier, later) => later.keeps_reveals_of(earlier))
-    kept_stays_revealed = tx.keeps_rule("a revealed square stays revealed", stays_revealed)
-    proved require kept_stays_revealed
+    prove_rule(
+      edit tx,
+      "a revealed square stays revealed",
+      all_steps(before, after, tx, (_, earlier, later) => later.keeps_reveals_of(earlier)),
+    )
 
-    stays_told =
-      all_steps(before, after, tx, (_, earlier, later) => later.keeps_told_wrong_of(earlier))
-    kept_stays_told = tx.keeps_rule("being told that an entry is wrong is permanent", stays_told)
-    proved require kept_stays_told
+    prove_rule(
+      edit tx,
+      "being told that an entry is wrong is permanent",
+      all_steps(before, after, tx, (_, earlier, later) => later.keeps_told_wrong_of(earlier)),
+    )
 
-    passes_end = all_steps(before, after, tx, (puzzle, earlier, later) => {
-      not later.has_stale_pass(earlier, puzzle.entries)
-    })
+    prove_rule(
+      edit tx,
+      "a pass ends when its entry's letters or hints change",
+      all_steps(before, after, tx, (puzzle, earlier, later) => {
+        not later.has_stale_pass(earlier, puzzle.entries)
+      }),
+    )
 
-    kept_passes_end =
-      tx.keeps_rule("a pass ends when its entry's letters or hints change", passes_end)
-    proved require kept_passes_end
-
-    stays_counted =
-      all_steps(before, after, tx, (_, earlier, later) => later.keeps_ever_passed_of(earlier))
-    kept_stays_counted = tx.keeps_rule("a pass is remembered after it ends", stays_counted)
-    proved require kept_stays_counted
+    prove_rule(
+      edit tx,
+      "a pass is remembered after it ends",
+      all_steps(before, after, tx, (_, earlier, later) => later.keeps_ever_passed_of(earlier)),
+    )
 
     // Starting again would wipe out the help that she has had.
-    none_deleted = attempts.all_changes(before.attempts, (_, _, saved) => saved is not none)
-    kept_6 =
-      tx.keeps_rule("an attempt is kept until its solver leaves", none_deleted or has_left(tx))
-    proved require kept_6
+    prove_rule(
+      edit tx,
+      "an attempt is kept until its solver leaves",
+      attempts.all_changes(before.attempts, (_, _, saved) => saved is not none) or has_left(tx),
+    )
 
-    // A report counts everyone who has an attempt.
-    has_news = all_steps(before, after, tx, (_, earlier, later) => later != earlier)
-    kept_has_news = tx.keeps_rule("an attempt starts with a letter, help or a pass", has_news)
-    proved require kept_has_news
+    // A report counts everyone who has an attempt, so a new one has to differ from an empty grid.
+    prove_rule(
+      edit tx,
+      "an attempt starts with a letter, help or a pass",
+      all_steps(before, after, tx, (_, earlier, later) => later != earlier),
+    )
 
     // A request may break these two. They have messages, so it gets 409 and not 500.
     tx.guard_rule(
@@ -127,6 +142,13 @@ pub State is saved_state.Stored {
       message: "You have started too many puzzles.",
     )
   }
+}
+
+// Checks the rule at each save, as `guard_rule` does. `stet prove` also fails if any route could
+// break it.
+inline fn prove_rule(edit tx: Tx, name: Literal, holds: Bool) {
+  is_kept = tx.keeps_rule(name, holds)
+  proved require is_kept
 }
 
 fn has_left(tx: Tx) -> Bool { tx.members.get(tx.user_id) is none }
