@@ -68,27 +68,8 @@ fn wrong_letters(puzzle: Puzzle, attempt: Attempt, entry: Entry) -> Int {
 // A tie goes to the entry with the fewest empty squares and then the most wrong letters, which is
 // the likeliest to be one that she wrote. After that it goes to the first.
 pub fn worst(puzzle: Puzzle, attempt: Attempt) -> Entry? {
-  claim (result is none) == puzzle.entries.all(entry => not attempt.has_wrong_letter(puzzle, entry))
-  claim if result is some(found) {
-    puzzle.entries.has(found) and attempt.has_wrong_letter(puzzle, found)
-  }
-
-  claim if result is some(found) {
-    every entry in puzzle.entries {
-      if attempt.has_wrong_letter(puzzle, entry) {
-        blocked_by(puzzle, attempt, entry) <= blocked_by(puzzle, attempt, found)
-      }
-    }
-  }
-
-  // She's never sent to rub out an entry whose letters are all right.
-  claim if result is some(found) {
-    any square in found.squares {
-      attempt.marks[square] is :entered(letter) and letter != puzzle.solution.letter_at(square)
-    }
-  }
-
-  // These settle the result, ties included, which secrecy.stet relies on.
+  // These settle the result, ties included, which secrecy.stet relies on. So she's never sent to
+  // rub out an entry whose letters are all right.
   claim (result is none)
     == every entry in puzzle.entries { not attempt.has_wrong_letter_spec(puzzle, entry) }
   claim if result is some(found) {

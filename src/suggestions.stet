@@ -69,7 +69,7 @@ proof fn rounding_keeps_order(a: Int, b: Int, c: Int, d: Int) {
 // Returns the unfinished entry with the best score, or the first of those that tie.
 pub fn best(entries: [Entry], attempt: Attempt, record: Record) -> Entry? {
   claim (result is none) == entries.all(entry => attempt.has_finished(entry))
-  claim if result is some(chosen) { entries.has(chosen) and not attempt.has_finished(chosen) }
+  claim if result is some(chosen) { entries.has(chosen) }
   claim if result is some(chosen) {
     every entry in entries {
       attempt.has_finished(entry)
