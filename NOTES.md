@@ -22,7 +22,6 @@ None.
 ## Other rules
 
 ### Letters and undo
-- An entry is finished once every square has a letter, even a wrong one.
 - Erasing an entry erases its crossing letters too, but leaves revealed ones. Writing another letter over a revealed one gets 409, and none of that entry is saved.
 - An undo whose squares have all been revealed still gets 200, and is used up.
 
@@ -39,7 +38,7 @@ None.
 - A puzzle is started, for her limit and for its report, once she has entered a letter, had help or passed, even if she takes the letter or the pass back. A report leaves out the setter, and members who have left.
 
 ### Publishing
-- A published puzzle can't be corrected or withdrawn, and stays even if its setter leaves.
+- A published puzzle stays even if its setter leaves.
 - The setter key is checked after the token and before the puzzle, so a bad puzzle without it gets 403. A retry under an `Idempotency-Key` needs it too. A `Setter-Key` header that's sent twice is a wrong key.
 - A hint's words are the setter's, and may give letters away. Nothing checks that each hint is stronger than the last. The title or another entry's clue may contain an answer.
 - The s of "80's" is a number's ending, as in "80s". A ‘ counts as an apostrophe only straight after a letter or digit, and otherwise opens a quotation.

@@ -27,7 +27,7 @@
 // - She's told that a right entry is wrong, or is shown a wrong one ahead of a worse one.
 //   `blockers.worst` claims that she isn't.
 // - A move that was refused is made when it's sent again under its key. `main` has the store keep
-//   refusals, and tunnel.tests retries every kind of move.
+//   refusals, and scenes/rides.tests retries every kind of move.
 // - A retry loses the entry that her first reply named, or checks her letters again. The reply is
 //   kept in a form that always fits, and `saving.restore_texts` only puts its texts back.
 // - A member fills the store with the replies that are kept for retries. `main` limits their size
