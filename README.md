@@ -130,7 +130,7 @@ Make the key random, as with `openssl rand -hex 16`. The server won't start if i
 `stet prove` checks the proofs, and `stet test --scripts` runs the tests. Her *attempt* is all that's saved of her work on one puzzle, and a *move* is one thing that she does to it, such as a write or a hint. Most proofs are about a move. It's only tested that each route makes the right move, saves what it leaves, and sends its reply or refusal and nothing more.
 
 **No letter is given away.**
-- It's proved that the answers make no difference to a suggestion, a nudge, a hint, a pass, taking one back or what a puzzle adds to her record, even in a refusal. Her view, a write, an undo and a reveal tell her only a square that she asked to see, and whether a full grid is right. "Why am I stuck" depends only on which of her letters are right. Nothing else checks her letters but the setter's report.
+- It's proved that the answers make no difference to a suggestion, a nudge, a hint, a pass, taking one back or what a puzzle adds to her record, even in a refusal. Her view, and the reply to a write, an undo or a reveal, depend on them only for a square that she asked to see and for whether a full grid is right. "Why am I stuck" depends only on which of her letters are right. Nothing else checks her letters but the setter's report.
 - It's only tested that a write or a reveal replies with her view as it then is, and that a clue or a hint that spells out its answer is refused. Nothing else is checked about what a setter's words give away, and nothing about how long a reply takes.
 
 **Hints come one level at a time.**
@@ -142,7 +142,7 @@ Make the key random, as with `openssl rand -hex 16`. The server won't start if i
 - Finding the attempts to add up, and the report's counts of help, are only tested.
 
 **A finished entry is never suggested.**
-- It's proved that the entry in a suggestion or a nudge has an empty square, that each is null only when it has nothing to offer, and that the ranking picks an entry that no other comes ahead of.
+- It's proved that the entry in a suggestion or a nudge has an empty square, and that the ranking picks an entry that no other comes ahead of. A suggestion is proved to be null only when the grid is full, and a nudge only when no unfinished entry has a hint left.
 - It's only tested that the ranking is given her own passes, letters and record, and that the score has the right weights, counts and ties.
 
 **A pass lasts just as long as it should, and costs nothing.**
